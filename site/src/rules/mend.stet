@@ -1,0 +1,83 @@
+import ./curve { Placement, curve_agrees, home }
+import ./fracture { Fracture, foot }
+import ./grid { Column, Patch, Side }
+import ./shape { Shape }
+
+// What a shard does where it's laid. It's `adrift` if it touches nothing that's been mended.
+pub type Fit = rocks | overlaps | adrift | clashes | seats
+
+// A repair in progress. `seated` says which shards are back on the pot.
+pub type Mend {
+  pub readonly shape: Frozen<Shape>,
+  pub readonly fracture: Frozen<Fracture>,
+  pub readonly seated: List<Bool>,
+}
+  claim @seated.size == @fracture.shards.size and @seated[foot]
+
+pub fn Mend.new(take shape: Shape, take fracture: Fracture) -> Mend {
+  claim every shard in 0..result.seated.size { result.seated[shard] == (shard == foot) }
+
+  seated = List.filled_by(fracture.shards.size, shard => shard == foot)
+  Mend { shape: Frozen.of(shape), fracture: Frozen.of(fracture), seated }
+}
+
+pub fn Mend.is_loose(self, shard: Int) -> Bool { 0 <= shard < @seated.size and not @seated[shard] }
+
+pub fn Mend.is_whole(self) -> Bool { not @seated.has(false) }
+
+pub fn Mend.covers(self, patch: Patch) -> Bool { @seated[@fracture.owner(patch)] }
+
+// Whether there's mended clay on this side of a place.
+fn Mend.is_backed(self, place: Patch, side: Side) -> Bool {
+  place.beside(side) is some(neighbor) and @covers(neighbor)
+}
+
+// No two breaks are alike, so a broken face matches only the patch that it broke from.
+fn Mend.face_agrees(self, patch: Patch, side: Side, turn: Column) -> Bool {
+  place = patch.turned(turn)
+  not @is_backed(place, side) or place.beside(side) == patch.beside(side)
+}
+
+fn Mend.has_room(self, patches: [Patch], turn: Column) -> Bool {
+  patches.all(patch => not @covers(patch.turned(turn)))
+}
+
+fn Mend.has_neighbor(self, patches: [Patch], turn: Column) -> Bool {
+  patches.any(patch => Side.all.any(side => @is_backed(patch.turned(turn), side)))
+}
+
+fn Mend.edges_agree(self, patches: [Patch], turn: Column) -> Bool {
+  patches.all(patch => Side.all.all(side => @face_agrees(patch, side, turn)))
+}
+
+pub fn Mend.fit(self, shard: Int, at: Placement) -> Fit {
+  require @is_loose(shard)
+  spec own = @fracture.shards[shard]
+
+  // A shard seats only where its curve and its broken edges agree with its neighbors.
+  claim if result == :seats {
+    curve_agrees(@shape, own, at) and @has_neighbor(own, at.turn) and @edges_agree(own, at.turn)
+  }
+
+  // It never takes another shard's place, and with a neighbor it's never refused its own.
+  claim (result == :seats) == (at == home and @has_neighbor(own, 0))
+
+  patches = @fracture.shards[shard]
+  if not curve_agrees(@shape, patches, at) { return :rocks }
+  if not @has_room(patches, at.turn) { return :overlaps }
+  if not @has_neighbor(patches, at.turn) { return :adrift }
+  if @edges_agree(patches, at.turn) { :seats } else { :clashes }
+}
+
+// Seats a shard if it fits, and returns whether it did.
+pub fn Mend.press(edit self, shard: Int, at: Placement) -> Bool {
+  claim result == (old @is_loose(shard) and (old self).fit(shard, at) == :seats)
+  claim identical(self, Mend { ..old self, seated: @seated })
+  claim every other in 0..@seated.size {
+    @seated[other] == ((old @seated)[other] or (result and other == shard))
+  }
+
+  if not @is_loose(shard) or @fit(shard, at) != :seats { return false }
+  @seated[shard] = true
+  true
+}
