@@ -1,18 +1,28 @@
 import ./curve { Placement, curve_agrees, home }
 import ./fracture { Fracture, foot }
-import ./grid { Column, Patch, Side }
+import ./grid { Column, Patch, Side, all_patches, rows }
 import ./shape { Shape }
+
+// Water is measured in steps, so that it can rise smoothly through a row.
+pub const steps_per_row = 100
 
 // What a shard does where it's laid. It's `adrift` if it touches nothing that's been mended.
 pub type Fit = rocks | overlaps | adrift | clashes | seats
 
-// A repair in progress. `seated` says which shards are back on the pot.
+// A repair in progress. `seated` says which shards are back on the pot, and `water` is how many
+// steps high the water stands.
 pub type Mend {
   pub readonly shape: Frozen<Shape>,
   pub readonly fracture: Frozen<Fracture>,
   pub readonly seated: List<Bool>,
+  pub readonly water: Int = 0,
 }
   claim @seated.size == @fracture.shards.size and @seated[foot]
+  claim 0 <= @water <= rows * steps_per_row
+  // Water never stands above the bottom of any hole that remains.
+  claim every patch: Patch {
+    @seated[@fracture.owner(patch)] or @water <= patch.row * steps_per_row
+  }
 
 pub fn Mend.new(take shape: Shape, take fracture: Fracture) -> Mend {
   claim every shard in 0..result.seated.size { result.seated[shard] == (shard == foot) }
@@ -81,3 +91,41 @@ pub fn Mend.press(edit self, shard: Int, at: Placement) -> Bool {
   @seated[shard] = true
   true
 }
+
+// Where the water will run out, or none if the pot is whole.
+pub fn Mend.lowest_hole(self) -> Patch? {
+  claim if result is some(hole) { not @covers(hole) }
+  claim every patch: Patch {
+    @covers(patch) or (result is some(hole) and hole.row <= patch.row)
+  }
+
+  all_patches().first_where(patch => not @covers(patch))
+}
+
+// How many steps of water the pot will hold.
+pub fn Mend.holds(self) -> Int { (@lowest_hole()?.row else rows) * steps_per_row }
+
+// Whatever the pot can't hold is spilled.
+pub fn Mend.pour(edit self, steps: Size) {
+  claim identical(self, Mend { ..old self, water: @water })
+  claim old @water <= @water <= old @water + steps
+
+  // None is lost until the water has reached a hole or the rim.
+  claim @water == old @water + steps
+    or @water == rows * steps_per_row
+    or any patch: Patch { not @covers(patch) and @water == patch.row * steps_per_row }
+
+  @water = min(@water + steps, @holds())
+}
+
+// A mend is never stuck, since the shard for its lowest hole will always seat there.
+pub proof fn can_always_go_on(mend: Mend) {
+  claim if mend.lowest_hole() is some(hole) { mend.fit(mend.fracture.owner(hole), home) == :seats }
+
+  hole = mend.lowest_hole() else return
+  prove mend.fracture.shards[mend.fracture.owner(hole)].has(hole) and mend.is_backed(hole, :below)
+}
+
+pub fn Mend.water_row(self) -> F64 { F64(@water) / F64(steps_per_row) }
+
+pub fn Mend.is_full(self) -> Bool { @water == rows * steps_per_row }

@@ -34,3 +34,17 @@ test "a shard seats once, and only beside one that's seated" {
   expect not mend.press(4, home) and not mend.press(6, home) and not mend.press(-1, home)
   expect mend.seated == [true, true, false, false, true, false]
 }
+
+test "water climbs to the lowest hole, however much is mended above it" {
+  var mend = stacked()
+  mend.pour(250)
+  expect mend.water_row() == 2.5
+
+  for (shard, row) in [(2, 10.0), (4, 10.0), (3, 10.0), (1, 40.0), (5, 60.0)] {
+    expect not mend.is_full() and mend.press(shard, home)
+    mend.pour(1_000_000)
+    expect mend.water_row() == row
+  }
+
+  expect mend.is_full() and mend.is_whole()
+}

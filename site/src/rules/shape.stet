@@ -9,6 +9,7 @@ pub data Ring { radius: F64, height: F64, lean: F64 = 0.0 }
 
 // Ring n runs along the bottom of row n, and the last is the rim. They're `row_length` apart.
 pub type Shape { rings: List<Ring>, pub readonly row_length: F64 }
+  claim @rings.size == rows + 1
 
 // The potter drew the clay up from the base, so the wall thins all the way to the rim.
 pub fn wall_microns(row: Int) -> Int { 17_000 - 200 * row }
