@@ -2,8 +2,8 @@
 import ./grid { Column, Patch, Row, rows }
 import ./shape { Shape, wall_microns }
 
-pub const twists = 12
-pub type Twist = Int where 0 <= it < twists
+pub const twist_steps = 12
+pub type Twist = Int where 0 <= it < twist_steps
 
 // Where a shard lies, counted from where it broke off: `rise` rows higher, `turn` columns further
 // round, and spun clockwise on the spot by `twist` twelfths.
@@ -43,7 +43,7 @@ pub fn rocking_degrees(shape: Shape, patches: [Patch], at: Placement) -> Int {
   if curve_agrees(shape, patches, at) { return 0 }
   misfit =
     patches.sum(patch => misfit_degrees(shape, patch.row, patch.row + at.rise)) / patches.size
-  (4 + misfit + min(at.twist, twists - at.twist) / 2).clamp(4, 16)
+  (4 + misfit + min(at.twist, twist_steps - at.twist) / 2).clamp(4, 16)
 }
 
 fn misfit_degrees(shape: Shape, row: Row, under: Int) -> Int {

@@ -1,0 +1,115 @@
+// A mend, and what the player is doing with it.
+import random
+import ../render/model { Model, build_models }
+import ../render/space { Point }
+import ../render/surface { Spot }
+import ../rules/cracks { shatter }
+import ../rules/curve { Placement, Twist, home, twist_steps }
+import ../rules/grid { columns, rows }
+import ../rules/mend { Fit, Mend }
+import ../rules/pots { Pot }
+import ./aim { lowest_row }
+
+// No hand is exact, so a shard slides by itself over this many rows or columns to where it fits.
+const slack_rows = 2
+const slack_columns = 4
+
+// A key's step is too small to pass over such a place.
+pub const row_step = F64(slack_rows + 1)
+pub const column_step = F64(slack_columns + 1)
+
+// A shard that's laid on the ghost stays before the viewer, while the pot turns under it.
+pub type Place = carried(Point) | laid(Spot)
+
+pub data Hand { shard: Int, place: Place }
+
+// `scattered` has the shards in the order that they lie on the ground, and `facing` is the column
+// of the pot that's toward the viewer.
+pub type Play {
+  pub readonly pot: Pot,
+  pub readonly seed: Int,
+  pub readonly mend: Mend,
+  pub readonly models: Frozen<List<Model>>,
+  pub readonly scattered: List<Int>,
+  pub readonly twists: List<Twist>,
+  pub readonly facing: F64 = 0.0,
+  pub readonly hand: Hand? = none,
+}
+
+pub fn Play.new(pot: Pot, seed: Int) -> Play {
+  shape = pot.shape()
+  fracture = shatter(shape, pot.loose_shards, seed)
+  var rng = random.stream(seed, 1)
+  var scattered = List.filled_by(pot.loose_shards, i => i + 1)
+  rng.shuffle(edit scattered)
+  Play {
+    pot,
+    seed,
+    models: Frozen.of(build_models(shape, fracture)),
+    mend: Mend(shape, fracture),
+    scattered,
+    twists: List.filled_by(pot.loose_shards + 1, _ => Twist(rng.below(twist_steps))),
+  }
+}
+
+// Lays a loose shard halfway up the ghost. Any other that was in the hand goes back to the ground.
+pub fn Play.pick_up(edit self, shard: Int) {
+  if not @mend.is_loose(shard) { return }
+  @hand = Hand { shard, place: :laid(Spot { row: F64(rows / 2), column: 0.0 }) }
+}
+
+pub fn Play.pick_next(edit self) {
+  after = if @hand is some(hand) and @scattered.find(hand.shard) is some(i) { i + 1 } else { 0 }
+  in_turn = @scattered[after..] + @scattered[..after]
+  if in_turn.first_where(it => @mend.is_loose(it)) is some(shard) { @pick_up(shard) }
+}
+
+pub fn Play.put_down(edit self) { @hand = none }
+
+pub fn Play.move_to(edit self, place: Place) {
+  if edit @hand is some(hand) { hand.place = place }
+}
+
+pub fn Play.slide(edit self, rise: F64) {
+  if @hand?.place is some(:laid(spot)) {
+    @move_to(:laid(Spot { ..spot, row: (spot.row + rise).clamp(F64(lowest_row), F64(rows - 1)) }))
+  }
+}
+
+pub fn Play.spin(edit self, twelfths: Int) {
+  shard = @hand?.shard else return
+  @twists[shard] = (@twists[shard] + twelfths).floor_mod(twist_steps)
+}
+
+// Moves the near side of the pot to the right.
+pub fn Play.turn_pot(edit self, by_columns: F64) { @facing -= by_columns }
+
+// The shard that's on the ghost, and where it has come to rest.
+pub data Trial { shard: Int, at: Placement, fit: Fit }
+
+pub fn Play.trial(self) -> Trial? {
+  Hand { shard, place: :laid(spot) } = try @hand else return none
+  middle = @models[shard].middle
+  rise = (spot.row - middle.row).round().to_int_clamped()
+  turn = (spot.column + @facing - middle.column).round().to_int_clamped().floor_mod(columns)
+  at = Placement {
+    rise: if rise.abs() <= slack_rows { 0 } else { rise },
+    turn,
+    twist: @twists[shard],
+  }
+
+  is_close = min(turn, columns - turn) <= slack_columns
+  if is_close and @mend.fit(shard, Placement { ..at, turn: 0 }) == :seats {
+    return Trial { shard, at: home, fit: :seats }
+  }
+
+  Trial { shard, at, fit: @mend.fit(shard, at) }
+}
+
+// Returns whether the shard in the hand seated.
+pub fn Play.press(edit self) -> Bool {
+  tried = @trial() else return false
+  is_seated = @mend.press(tried.shard, tried.at)
+  if is_seated { @hand = none }
+  is_seated
+}
