@@ -1,7 +1,10 @@
-import test_tabs { open_tab, role }
+import test_tabs { css, open_tab, wait }
 
-test "a pot is drawn in red clay" with test_tabs {
+test "the foot is solid clay, and the rest of the pot is a ghost" with test_tabs {
   tab = open_tab("/")
-  foot = tab.color_at(role(:img, "Water pot"), 200.0, 488.0)
+  wait(200ms)
+  box = tab.bounding_box(css("#stage"))
+  foot = tab.color_at(css("#stage"), box.width / 2.0, box.height * 0.84)
   expect foot.a == 255 and foot.r > foot.g > foot.b
+  expect 0 < tab.color_at(css("#stage"), box.width / 2.0, box.height / 2.0).a < 128
 }

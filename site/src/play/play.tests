@@ -28,12 +28,12 @@ test "the next shard is each loose one in turn" {
   var game = laid_off_by(0.0, 0.0)
   expect game.press()
   var seen = Set<Int>()
-  for _ in 0..7 {
+  for _ in 0..9 {
     game.pick_next()
     seen.add(game.hand?.shard else panic("an empty hand"))
   }
 
-  expect seen.size == 7 and seen.all(shard => game.mend.is_loose(shard))
+  expect seen.size == 9 and seen.all(shard => game.mend.is_loose(shard))
 }
 
 // Searches as a player with a keyboard would: upward until the shard is still, and then round.

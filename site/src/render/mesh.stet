@@ -48,16 +48,16 @@ fn lit_corner(camera: Camera, vertex: Vertex, material: Material) -> Corner {
   seen = camera.project(vertex.position)
   normal = camera.rotation.apply(vertex.normal)
   grazing = (1.0 - normal.z.abs()).powi(2)
-  from_ground = 0.2 * max(0.0, -normal.y)
-  light = 0.42 + 0.66 * max(0.0, normal.dot(sun)) + from_ground + 0.1 * grazing
-  Corner {
-    x: seen.x,
-    y: seen.y,
-    z: seen.z,
-    u: vertex.u,
-    v: vertex.v,
-    light: if material.is_glassy { 1.0 } else { light },
-    shine: material.gloss * max(0.0, normal.dot(glint)).powi(24),
-    opacity: if material.is_glassy { 0.4 + 0.58 * grazing } else { 1.0 },
+  shine = material.gloss * max(0.0, normal.dot(glint)).powi(24)
+  corner = Corner { x: seen.x, y: seen.y, z: seen.z, u: vertex.u, v: vertex.v, shine }
+  if material.is_glassy {
+    return Corner {
+      ..corner,
+      shine: shine + 130.0 * grazing * grazing,
+      opacity: 0.27 + 0.6 * grazing,
+    }
   }
+
+  from_ground = 0.2 * max(0.0, -normal.y)
+  Corner { ..corner, light: 0.42 + 0.66 * max(0.0, normal.dot(sun)) + from_ground + 0.1 * grazing }
 }

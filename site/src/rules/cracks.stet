@@ -6,7 +6,7 @@ import ./grid { Patch, Side, columns, patch_count, rows }
 import ./shape { Shape }
 
 // These rows are under the pot, where a player couldn't see a crack.
-const foot_rows = 11
+const foot_rows = 12
 
 // With fewer, one shard could take the whole neck.
 const rim_shards = 3
@@ -61,7 +61,7 @@ fn scatter(shape: Shape, count: Size, edit rng: Rng) -> List<Patch> {
   first = Patch { row: rows - 4, column: rng.below(columns) }
   var origins = List.filled_by(rim_shards, i => first.turned(i * columns / rim_shards))
   while origins.size < count {
-    tries = List.filled_by(16, _ => Patch { row: rng.between(19, 48), column: rng.below(columns) })
+    tries = List.filled_by(16, _ => Patch { row: rng.between(20, 48), column: rng.below(columns) })
     origins.push(tries.max_by(patch => room_around(shape, patch, origins)) else panic("no tries"))
   }
 

@@ -2,9 +2,9 @@ import ./shape { Shape }
 
 // `loose_shards` leaves out the foot, which lands upright and is where each mend begins.
 pub table Pot | title: Str      | loose_shards: Int {
-  water       | "Water pot"     | 8
-  wine        | "Palm-wine jar" | 14
-  wisdom      | "Pot of wisdom" | 22
+  water       | "Water pot"     | 10
+  wine        | "Palm-wine jar" | 16
+  wisdom      | "Pot of wisdom" | 24
 }
 
 pub fn Pot.shape(self) -> Shape {

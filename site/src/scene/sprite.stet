@@ -3,27 +3,43 @@ import ../render/raster { Picture }
 import ../render/space { Camera, Point }
 import ../render/texture { max_pixels }
 
+// A still picture has this many pixels across each of the page's. One that's moving has to be
+// quick, so it has no more than `moving_scale` to a millimeter.
+const full_detail = 2.0
+const moving_scale = 1.3
+
 // A picture that's kept from one frame to the next, since it's slow to draw and quick to copy.
-pub type Sprite {
+// `look` has all that it depends on.
+pub type Sprite<Look: Equal + Copy + Owned> {
   canvas: OffscreenCanvas,
+  look: Look? = none,
   corner: Point = Point { x: 0.0, y: 0.0 },
   detail: F64 = 1.0,
 }
 
-pub fn Sprite.new() -> Sprite { Sprite { canvas: OffscreenCanvas(1, 1) } }
+pub fn Sprite.new() -> Sprite<Look> { Sprite { canvas: OffscreenCanvas(1, 1) } }
 
 // The part of the screen that a sprite covers.
 pub data Frame { center: Point, width: F64, height: F64 }
 
-// Has `draw` make a new picture of what `camera` sees in the frame. It has `detail` pixels across
-// each of the page's.
-pub fn Sprite.redraw(
+// If the look has changed, or has just stopped changing, has `draw` make a new picture of what
+// `camera` sees in the frame.
+pub fn Sprite.update(
   edit self,
+  look: Look,
   camera: Camera,
   frame: Frame,
-  detail: F64,
   draw: fn(edit Picture, Camera),
 ) {
+  is_still = @look == look
+  if is_still and @detail == full_detail { return }
+  detail = if is_still {
+    full_detail
+  } else {
+    min(moving_scale / camera.scale, min(window.device_pixel_ratio, full_detail))
+  }
+
+  @look = look
   @detail = detail
   @corner = Point {
     x: (frame.center.x - frame.width / 2.0).round(),
