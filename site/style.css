@@ -42,3 +42,26 @@ h1 { margin: 0 auto 0 0; font-size: 1.6rem; white-space: nowrap; }
 
 .stage { grid-area: stage; position: relative; }
 .stage canvas { position: absolute; inset: 0; width: 100%; height: 100%; }
+#stage { cursor: grab; touch-action: none; user-select: none; }
+#stage:active { cursor: grabbing; }
+
+.controls { grid-area: controls; padding: 0.5rem 1rem 0.8rem; }
+
+/* The advice has a fixed height, so that a longer sentence can't resize the stage during a drag. */
+.advice {
+  display: grid;
+  place-content: center;
+  height: 2.4em;
+  margin: 0;
+  font: 1.15rem/1.2 var(--font-heading);
+  text-align: center;
+}
+
+.advice.rocks { color: #ffab88; }
+.advice.seats { color: #a5e8b0; }
+
+.moves { display: flex; flex-wrap: wrap; justify-content: center; align-items: end; gap: 0.6rem 1.1rem; }
+.moves button { min-width: 2.5rem; height: 2.5rem; touch-action: manipulation; }
+.pair { display: grid; grid-template-columns: auto auto; gap: 0.1rem 0.2rem; }
+.pair small { grid-column: span 2; color: var(--faded); text-align: center; }
+.deeds { display: flex; gap: 0.4rem; }

@@ -1,8 +1,22 @@
+import widgets/shortcuts
+import widgets/tooltips
+import ./game { Move }
+import ./views/controls { Controls }
 import ./views/stage { Stage }
 
+live commands =
+  Move.all.map(move => shortcuts.Command { id: move, label: move.label, keys: move.keys })
+
 view Page() {
-  <main class="game dark">
+  var listener = shortcuts.Listener()
+
+  <main
+    class="game dark"
+    on.keydown={if @listener.press(event, @commands) is some(move) { game.make(move) }}
+  >
     <header><h1>"Mend Anansi’s Pot"</h1></header>
     <Stage/>
+    <Controls/>
+    <tooltips.Tooltips/>
   </main>
 }

@@ -1,10 +1,80 @@
-import test_tabs { css, open_tab, wait }
+import test_tabs { css, wait }
+import ./player { Player }
 
-test "the foot is solid clay, and the rest of the pot is a ghost" with test_tabs {
-  tab = open_tab("/")
-  wait(200ms)
-  box = tab.bounding_box(css("#stage"))
-  foot = tab.color_at(css("#stage"), box.width / 2.0, box.height * 0.84)
-  expect foot.a == 255 and foot.r > foot.g > foot.b
-  expect 0 < tab.color_at(css("#stage"), box.width / 2.0, box.height / 2.0).a < 128
+with test_tabs
+
+test "a shard that's dragged to its place leaves the ground, and turns ghost into clay" {
+  var ama = Player()
+  shard = ama.lowest_shard()
+  expect ama.color_at(ama.bed_of(shard)).a == 255
+  expect 0 < ama.color_at(ama.front_of(28.0)).a < 128
+  ama.seat_lowest()
+  wait(1s)
+  expect ama.advice().ends_with(" 9 shards to go.")
+  expect ama.color_at(ama.bed_of(shard)).a == 0 and ama.color_at(ama.front_of(28.0)).a == 255
+}
+
+// Whether the picture changes anywhere along a line up the front of the pot.
+fn is_moving(ama: Player) -> Bool {
+  wait(2s)
+  points = List.filled_by(8, i => ama.front_of(22.0 + 2.0 * F64(i)))
+  before = points.map(point => ama.color_at(point))
+  wait(250ms)
+  points.map(point => ama.color_at(point)) != before
+}
+
+test "a shard rocks until it's upright at its height, and seats only where its edges match" {
+  var ama = Player()
+  shard = ama.lowest_shard()
+  ama.face(shard)
+  ama.tab.click("Turn the pot left")
+  ama.drag(ama.bed_of(shard), ama.front_of(ama.twin.models[shard].middle.row + 6.0))
+  for _ in 0..ama.twin.twists[shard] { ama.tab.click("Spin left") }
+  ama.tab.click("Slide down")
+  ama.tab.click("Press in")
+  expect ama.advice().ends_with("from lower down.") and is_moving(ama)
+
+  ama.tab.press("down")
+  ama.tab.click("Press in")
+  expect ama.advice().starts_with("It lies still") and not is_moving(ama)
+
+  ama.tab.press("right")
+  ama.tab.scroll_by(css("#stage"), 0.0, 100.0)
+  expect ama.advice().ends_with("bands lie level.") and is_moving(ama)
+  ama.tab.press("q")
+  expect ama.advice().ends_with("Press it in!")
+  ama.tab.press("s")
+  ama.tab.press("s")
+  expect ama.advice().ends_with(" 9 shards to go.")
+}
+
+test "a tap lays a shard on the ghost, and dragging it off or Escape puts it back" {
+  ama = Player()
+  bed = ama.bed_of(1)
+  ama.drag(bed, bed)
+  expect ama.advice().starts_with("It rocks.")
+  ama.drag(ama.front_of(30.0), ama.bed_of(ama.twin.scattered[0]))
+  expect ama.tab.is_disabled("Press in")
+
+  ama.hold(bed, ama.front_of(30.0))
+  ama.tab.press("escape")
+  ama.point_at(ama.front_of(35.0))
+  ama.tab.pointer_up()
+  wait(1s)
+  expect ama.tab.is_disabled("Press in") and ama.color_at(bed).a == 255
+}
+
+test "a second finger can't take the shard, and an interrupted touch drops it" {
+  ama = Player()
+  (first, second) = (ama.bed_of(1), ama.bed_of(2))
+  ama.tab.finger_down(css("#stage"), first.x, first.y)
+  ama.tab.finger_down(css("#stage"), second.x, second.y, finger: 2)
+  ama.tab.finger_up(finger: 2)
+  expect ama.advice() == "Carry it to the ghost of the pot."
+  ama.tab.cancel_touch()
+  expect ama.tab.is_disabled("Put down")
+
+  ama.tab.finger_down(css("#stage"), second.x, second.y)
+  ama.tab.finger_up()
+  expect ama.advice().starts_with("It rocks.")
 }

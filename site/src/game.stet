@@ -1,7 +1,9 @@
 // The page's state, and what the player can do to it.
+import ./play/grip { Grip, take_hold }
 import ./play/layout { Layout }
-import ./play/play { Play }
+import ./play/play { Play, column_step, row_step }
 import ./render/paint { Materials }
+import ./render/space { Point }
 
 // Everyone's first pot breaks in the same way.
 const first_seed = 1
@@ -13,4 +15,66 @@ pub live materials = Frozen.of(Materials(@pot))
 
 pub fn stage_of(width: F64, height: F64) -> Layout {
   Layout(width, height, @current.mend.shape, @pot.loose_shards)
+}
+
+// Each move has a button and a key.
+pub table Move | label: Str           | keys: Str {
+  next         | "Next shard"         | "n"
+  spin_left    | "Spin left"          | "q"
+  spin_right   | "Spin right"         | "e"
+  slide_up     | "Slide up"           | "up"
+  slide_down   | "Slide down"         | "down"
+  turn_left    | "Turn the pot left"  | "left"
+  turn_right   | "Turn the pot right" | "right"
+  press        | "Press in"           | "s"
+  put_down     | "Put down"           | "escape"
+}
+
+pub fn can_make(move: Move) -> Bool {
+  match move {
+    :next => not @current.mend.is_whole()
+    :turn_left | :turn_right => true
+    else => @current.hand is not none
+  }
+}
+
+pub fn make(move: Move) {
+  if not can_make(move) { return }
+  match move {
+    :next => @current.pick_next()
+    :spin_left => @current.spin(-1)
+    :spin_right => @current.spin(1)
+    :slide_up => @current.slide(row_step)
+    :slide_down => @current.slide(-row_step)
+    :turn_left => @current.turn_pot(-column_step)
+    :turn_right => @current.turn_pot(column_step)
+    :press => press()
+    :put_down => @current.put_down()
+  }
+}
+
+fn press() { _ = @current.press() }
+
+pub fn grab(event: PointerEvent) -> Grip {
+  stage = stage_of(event.width, event.height)
+  take_hold(edit @current, stage, Point { x: event.x, y: event.y })
+}
+
+pub fn drag(held: Grip, event: PointerEvent, across: F64) {
+  stage = stage_of(event.width, event.height)
+  held.drag(edit @current, stage, Point { x: event.x, y: event.y }, across)
+}
+
+// A tap lays a shard on the ghost. After a drag, it seats if it can.
+pub fn let_go(held: Grip, was_tap: Bool) {
+  if was_tap and held is :from_ground(shard) {
+    @current.pick_up(shard)
+  } else {
+    drop_carried()
+    if held != :pot { make(:press) }
+  }
+}
+
+pub fn drop_carried() {
+  if @current.hand?.place is some(:carried(_)) { @current.put_down() }
 }

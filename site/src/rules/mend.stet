@@ -35,6 +35,8 @@ pub fn Mend.is_loose(self, shard: Int) -> Bool { 0 <= shard < @seated.size and n
 
 pub fn Mend.is_whole(self) -> Bool { not @seated.has(false) }
 
+pub fn Mend.loose_count(self) -> Int { @seated.count(is_seated => not is_seated) }
+
 pub fn Mend.covers(self, patch: Patch) -> Bool { @seated[@fracture.owner(patch)] }
 
 // Whether there's mended clay on this side of a place.

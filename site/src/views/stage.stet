@@ -1,9 +1,14 @@
 import browser
+import extra/gestures
 import ../game
+import ../play/grip { Grip }
 import ../play/layout { Layout }
 import ../scene/backdrop { draw_backdrop }
 import ../scene/canvas { fresh_pen }
 import ../scene/scene { Scene }
+
+// The wheel spins a shard one step for this many pixels.
+const wheel_notch = 50.0
 
 fn layout_of(element: HTMLCanvasElement) -> Layout {
   game.stage_of(F64(element.client_width), F64(element.client_height))
@@ -32,6 +37,49 @@ fn animate(element: HTMLCanvasElement) {
 }
 
 pub view Stage() {
+  var pointers = gestures.Pointers()
+  var holder: (Int, Grip)? = none
+  var wheeled = 0.0
+
+  // Only the first finger counts, so that a second can't snatch the shard.
+  fn press(event: PointerEvent) {
+    if event.button != 0 or (@holder is some((id, _)) and id != event.id) { return }
+    @pointers.press(event)
+    @holder = (event.id, game.grab(event))
+  }
+
+  fn grip_of(event: PointerEvent) -> Grip? {
+    (id, held) = try @holder
+    if id == event.id { held } else { none }
+  }
+
+  fn move(event: PointerEvent) {
+    held = grip_of(event) else return
+    if @pointers.move(event) is some(motion) { game.drag(held, event, motion.dx) }
+  }
+
+  fn lift(event: PointerEvent) {
+    held = grip_of(event) else return
+    @holder = none
+    game.let_go(held, @pointers.lift(event))
+  }
+
+  fn cancel(event: PointerEvent) {
+    if grip_of(event) is none { return }
+    @holder = none
+    @pointers.cancel(event)
+    game.drop_carried()
+  }
+
+  fn wheel(event: PointerEvent) {
+    if event.ctrl or game.current.hand is none { return }
+    event.prevent_default()
+    @wheeled += event.dy
+    if @wheeled.abs() < wheel_notch { return }
+    game.make(if @wheeled > 0.0 { :spin_right } else { :spin_left })
+    @wheeled = 0.0
+  }
+
   <div class="stage">
     <canvas aria-hidden="true" on.mount={keep_backdrop(element)}></canvas>
     <canvas
@@ -39,6 +87,11 @@ pub view Stage() {
       role="img"
       aria-label="The ghost of the pot, with its loose shards on the ground"
       on.mount={await animate(element)}
+      on.pointerdown={press(event)}
+      on.pointermove={move(event)}
+      on.pointerup={lift(event)}
+      on.pointercancel={cancel(event)}
+      on.wheel={wheel(event)}
     ></canvas>
   </div>
 }

@@ -1,0 +1,44 @@
+// Says in words what the player's hands would feel.
+import ../rules/curve { bend_at, twist_steps }
+import ./play { Play, Trial }
+
+// A smaller difference of radius, in microns, is too hard to see to be worth a mention.
+const plain_difference = 25_000
+
+pub fn advice_for(game: Play) -> Text {
+  if game.trial() is some(trial) { return feel_of(game, trial) }
+  if game.hand is not none { return "Carry it to the ghost of the pot." }
+  match game.mend.loose_count() {
+    0 => "The pot is whole."
+    loose if loose == game.pot.loose_shards => "Anansi’s pot has fallen from the tree. Drag a thick shard onto its ghost, just above the foot."
+    loose => "Anansi’s silk holds it fast. {loose.with_noun("shard", "shards")} to go."
+  }
+}
+
+fn feel_of(game: Play, trial: Trial) -> Text {
+  match trial.fit {
+    :rocks => "It rocks. {why_it_rocks(game, trial)}"
+    :overlaps => "It lies still at this height, but mended clay is in its way. Turn the pot."
+    :clashes => "It lies still at this height, but the broken edges don’t match. Turn the pot."
+    :adrift =>
+      "It lies still at this height, but has no neighbor here. Turn the pot, or mend lower first."
+    :seats => "Its curve and its edges agree. Press it in!"
+  }
+}
+
+fn why_it_rocks(game: Play, trial: Trial) -> Str {
+  if trial.at.twist == twist_steps / 2 { return "It’s upside down: the thick edge goes below." }
+  if trial.at.twist != 0 { return "Spin it until its bands lie level." }
+
+  row = game.models[trial.shard].middle.row.to_int_clamped()
+  (own, under) = (bend_at(game.mend.shape, row), bend_at(game.mend.shape, row + trial.at.rise))
+  if own.radius < under.radius - plain_difference {
+    "It bends too tightly, so it’s from a narrower part."
+  } else if own.radius > under.radius + plain_difference {
+    "It’s too flat, so it’s from a wider part."
+  } else if own.wall > under.wall {
+    "Its wall is too thick, so it’s from lower down."
+  } else {
+    "Its wall is too thin, so it’s from higher up."
+  }
+}

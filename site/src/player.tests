@@ -1,0 +1,79 @@
+// Steps that the page tests share. They find things on the canvas by breaking a twin of its pot.
+import test_tabs { BrowserTab, TestColor, css, open_blank_tab, wait }
+import ./play/aim { point_of }
+import ./play/layout { Layout }
+import ./play/play { Play }
+import ./render/space { Point }
+import ./render/surface { Spot }
+
+pub data Player { tab: BrowserTab, twin: Play }
+
+pub fn Player.new(width: Int = 1000, height: Int = 640) -> Player {
+  tab = open_blank_tab()
+  tab.resize(width, height)
+  tab.set_frame_rate(4)
+  tab.visit("/")
+  wait(3s)
+  Player { tab, twin: Play(:water, 1) }
+}
+
+pub fn Player.stage(self) -> Layout {
+  box = @tab.bounding_box(css("#stage"))
+  Layout(box.width, box.height, @twin.mend.shape, @twin.pot.loose_shards)
+}
+
+pub fn Player.advice(self) -> Text { @tab.texts(css(".advice"))[0] }
+
+pub fn Player.color_at(self, point: Point) -> TestColor {
+  @tab.color_at(css("#stage"), point.x, point.y)
+}
+
+pub fn Player.bed_of(self, shard: Int) -> Point {
+  @stage().beds[@twin.scattered.find(shard) else panic("no such shard")]
+}
+
+// The point of a row that's nearest to the viewer.
+pub fn Player.front_of(self, row: F64) -> Point {
+  point_of(@stage(), @twin.mend.shape, Spot { row, column: 0.0 })
+}
+
+pub fn Player.place_of(self, shard: Int) -> Point { @front_of(@twin.models[shard].middle.row) }
+
+pub fn Player.lowest_shard(self) -> Int {
+  @twin.mend.fracture.owner(@twin.mend.lowest_hole() else panic("the pot is whole"))
+}
+
+pub fn Player.point_at(self, point: Point) { @tab.point_at(css("#stage"), point.x, point.y) }
+
+pub fn Player.hold(self, from: Point, to: Point) {
+  @point_at(from)
+  @tab.pointer_down()
+  @point_at(to)
+}
+
+pub fn Player.drag(self, from: Point, to: Point) {
+  @hold(from, to)
+  @tab.pointer_up()
+}
+
+// Drags across the sky until a shard's hole is in front.
+pub fn Player.face(edit self, shard: Int) {
+  turn = (@twin.facing - @twin.models[shard].middle.column).floor_mod(120.0)
+  pixels = (3.0 * turn).to_radians() * @twin.mend.shape.widest_radius() * @stage().scale
+  @drag(Point { x: 5.0, y: 5.0 }, Point { x: 5.0 + pixels, y: 5.0 })
+  @twin.turn_pot(turn)
+}
+
+// Carries the lowest shard to its place, and spins it upright on the way.
+pub fn Player.seat_lowest(edit self) {
+  shard = @lowest_shard()
+  @face(shard)
+  @hold(@bed_of(shard), @place_of(shard))
+  for _ in 0..@twin.twists[shard] { @tab.press("q") }
+  @tab.pointer_up()
+
+  @twin.pick_up(shard)
+  @twin.spin(-@twin.twists[shard])
+  @twin.move_to(:laid(Spot { row: @twin.models[shard].middle.row, column: 0.0 }))
+  expect @twin.press()
+}
