@@ -65,3 +65,25 @@ h1 { margin: 0 auto 0 0; font-size: 1.6rem; white-space: nowrap; }
 .pair { display: grid; grid-template-columns: auto auto; gap: 0.1rem 0.2rem; }
 .pair small { grid-column: span 2; color: var(--faded); text-align: center; }
 .deeds { display: flex; gap: 0.4rem; }
+.pour { background: var(--water); color: #0c2433; }
+
+aside { grid-area: aside; overflow-y: auto; background: var(--panel); }
+aside section { padding: 0.8rem 1rem; }
+aside section + section { border-top: 1px solid var(--rule); }
+aside p { margin: 0; }
+
+aside h2 {
+  margin: 0 0 0.3rem;
+  color: var(--gold);
+  font: 600 0.72rem var(--font-sans);
+  letter-spacing: 0.12em;
+  text-transform: uppercase;
+}
+
+.liters { color: var(--faded); }
+.liters strong { color: var(--water); font: 1.5rem var(--font-heading); }
+
+.proverbs { display: grid; gap: 0.45rem; margin: 0.5rem 0 0; padding: 0 0 0 1.2rem; color: var(--faded); }
+.proverbs li { margin: 0; list-style: "◇  "; }
+.proverbs .regained { color: var(--cream); font: italic 1.02rem/1.2 var(--font-heading); list-style: "◆  "; }
+.proverbs .regained::marker { color: var(--gold); font-style: normal; }

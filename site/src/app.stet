@@ -2,6 +2,7 @@ import widgets/shortcuts
 import widgets/tooltips
 import ./game { Move }
 import ./views/controls { Controls }
+import ./views/progress { Progress }
 import ./views/stage { Stage }
 
 live commands =
@@ -17,6 +18,9 @@ view Page() {
     <header><h1>"Mend Anansi’s Pot"</h1></header>
     <Stage/>
     <Controls/>
+    <aside>
+      <Progress/>
+    </aside>
     <tooltips.Tooltips/>
   </main>
 }

@@ -27,13 +27,14 @@ pub table Move | label: Str           | keys: Str {
   turn_left    | "Turn the pot left"  | "left"
   turn_right   | "Turn the pot right" | "right"
   press        | "Press in"           | "s"
+  pour         | "Pour water"         | "p"
   put_down     | "Put down"           | "escape"
 }
 
 pub fn can_make(move: Move) -> Bool {
   match move {
     :next => not @current.mend.is_whole()
-    :turn_left | :turn_right => true
+    :turn_left | :turn_right | :pour => true
     else => @current.hand is not none
   }
 }
@@ -49,6 +50,7 @@ pub fn make(move: Move) {
     :turn_left => @current.turn_pot(-column_step)
     :turn_right => @current.turn_pot(column_step)
     :press => press()
+    :pour => @current.start_pouring()
     :put_down => @current.put_down()
   }
 }
@@ -77,4 +79,8 @@ pub fn let_go(held: Grip, was_tap: Bool) {
 
 pub fn drop_carried() {
   if @current.hand?.place is some(:carried(_)) { @current.put_down() }
+}
+
+pub fn pass_time(seconds: F64) {
+  if @current.pouring != :idle { @current.pour_for(seconds) }
 }

@@ -8,7 +8,7 @@ import ./render/surface { Spot }
 
 pub data Player { tab: BrowserTab, twin: Play }
 
-pub fn Player.new(width: Int = 1000, height: Int = 640) -> Player {
+pub fn Player.new(width: Int = 920, height: Int = 560) -> Player {
   tab = open_blank_tab()
   tab.resize(width, height)
   tab.set_frame_rate(4)
@@ -76,4 +76,10 @@ pub fn Player.seat_lowest(edit self) {
   @twin.spin(-@twin.twists[shard])
   @twin.move_to(:laid(Spot { row: @twin.models[shard].middle.row, column: 0.0 }))
   expect @twin.press()
+}
+
+pub fn Player.pour(edit self) {
+  @tab.click("Pour water")
+  @twin.start_pouring()
+  wait(9s)
 }

@@ -8,8 +8,18 @@ const plain_difference = 25_000
 pub fn advice_for(game: Play) -> Text {
   if game.trial() is some(trial) { return feel_of(game, trial) }
   if game.hand is not none { return "Carry it to the ghost of the pot." }
+  if game.mend.is_full() {
+    return "It holds to the rim. Anansi will share its wisdom this time."
+  }
+
+  if game.pouring == :filling { return "The water climbs…" }
+  if game.mend.water == game.mend.holds() {
+    height = game.mend.shape.ring_at(game.mend.water_row()).height / 10.0
+    return "The water runs out {height.to_fixed(1)} cm up. Mend that hole, and it will climb."
+  }
+
   match game.mend.loose_count() {
-    0 => "The pot is whole."
+    0 => "The pot is whole. Pour, and see if it holds."
     loose if loose == game.pot.loose_shards => "Anansi’s pot has fallen from the tree. Drag a thick shard onto its ghost, just above the foot."
     loose => "Anansi’s silk holds it fast. {loose.with_noun("shard", "shards")} to go."
   }

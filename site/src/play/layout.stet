@@ -46,7 +46,7 @@ pub fn Layout.new(width: F64, height: F64, shape: Shape, loose_shards: Int) -> L
   (left, bed_size) = fill_with_beds(side, loose_shards.ceil_div(2))
   beds = left + left.map(bed => Point { x: width - bed.x, y: bed.y })
   scale = min(0.66 * height / shape.height(), 0.41 * width / girth)
-  base = Point { x: width / 2.0, y: 0.57 * height + scale * shape.height() / 2.0 }
+  base = Point { x: width / 2.0, y: 0.56 * height + scale * shape.height() / 2.0 }
   Layout { width, height, base, scale, beds, bed_size }
 }
 

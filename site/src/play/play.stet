@@ -6,7 +6,7 @@ import ../render/surface { Spot }
 import ../rules/cracks { shatter }
 import ../rules/curve { Placement, Twist, home, twist_steps }
 import ../rules/grid { columns, rows }
-import ../rules/mend { Fit, Mend }
+import ../rules/mend { Fit, Mend, steps_per_row }
 import ../rules/pots { Pot }
 import ./aim { lowest_row }
 
@@ -17,6 +17,12 @@ const slack_columns = 4
 // A key's step is too small to pass over such a place.
 pub const row_step = F64(slack_rows + 1)
 pub const column_step = F64(slack_columns + 1)
+
+const rows_poured_a_second = 12.0
+const seconds_of_spill = 2.5
+
+// Anansi pours until the water has been running out for a while.
+pub type Pouring = idle | filling | spilling(seconds: F64)
 
 // A shard that's laid on the ghost stays before the viewer, while the pot turns under it.
 pub type Place = carried(Point) | laid(Spot)
@@ -34,6 +40,7 @@ pub type Play {
   pub readonly twists: List<Twist>,
   pub readonly facing: F64 = 0.0,
   pub readonly hand: Hand? = none,
+  pub readonly pouring: Pouring = :idle,
 }
 
 pub fn Play.new(pot: Pot, seed: Int) -> Play {
@@ -112,4 +119,25 @@ pub fn Play.press(edit self) -> Bool {
   is_seated = @mend.press(tried.shard, tried.at)
   if is_seated { @hand = none }
   is_seated
+}
+
+// The pot turns to show where it will leak, unless that would move it from under a shard.
+pub fn Play.start_pouring(edit self) {
+  @pouring = :filling
+  if @hand is none and @mend.lowest_hole() is some(hole) {
+    @facing = F64(hole.column) - column_step
+  }
+}
+
+pub fn Play.pour_for(edit self, seconds: F64) {
+  if @pouring == :idle { return }
+  @mend.pour(
+    (seconds * rows_poured_a_second * F64(steps_per_row)).to_int_clamped(0, rows * steps_per_row)
+  )
+  @pouring = match @pouring {
+    _ if @mend.water < @mend.holds() => :filling
+    :spilling(so_far) if so_far >= seconds_of_spill => :idle
+    :spilling(so_far) => :spilling(so_far + seconds)
+    else => :spilling(0.0)
+  }
 }

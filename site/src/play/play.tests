@@ -58,3 +58,20 @@ test "every pot can be finished in the steps that the keys take" {
     expect game.mend.seated[shard]
   }
 }
+
+test "if the leak is mended while it's spilling, the water climbs on to the next" {
+  var game = Play(:water, 1)
+  game.start_pouring()
+  game.pour_for(5.0)
+  expect game.pouring is :spilling(_)
+  while game.mend.water == game.mend.holds() {
+    game.pick_next()
+    game.spin(-game.twists[game.hand?.shard else panic("an empty hand")])
+    search_by_steps(edit game)
+  }
+
+  game.pour_for(0.01)
+  expect game.pouring == :filling
+  for _ in 0..10 { game.pour_for(1.0) }
+  expect game.pouring == :idle and game.mend.water == game.mend.holds()
+}

@@ -58,6 +58,6 @@ fn lit_corner(camera: Camera, vertex: Vertex, material: Material) -> Corner {
     }
   }
 
-  from_ground = 0.2 * max(0.0, -normal.y)
-  Corner { ..corner, light: 0.42 + 0.66 * max(0.0, normal.dot(sun)) + from_ground + 0.1 * grazing }
+  from_ground = 0.34 * max(0.0, -normal.y)
+  Corner { ..corner, light: 0.48 + 0.62 * max(0.0, normal.dot(sun)) + from_ground + 0.1 * grazing }
 }

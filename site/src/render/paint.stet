@@ -84,7 +84,7 @@ fn ghost_at(bands: [Band], row: F64) -> Color {
 
 // The potter's fingers left ridges inside, which run level with the ground.
 fn ridged(v: F64) -> Color {
-  rgb(142, 76, 48).toward(soot, 0.16 + 0.09 * (v * 170.0).sin())
+  rgb(134, 70, 44).toward(soot, 0.28 + 0.09 * (v * 170.0).sin())
 }
 
 // Adds the grain of the clay, and clouds from the fire.

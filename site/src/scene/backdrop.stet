@@ -55,7 +55,7 @@ fn draw_ground(pen: Pen, stage: Layout, horizon: F64, edit rng: Rng) {
   earth.add_color_stop(1, "#211419")
   pen.fill_style = earth
   pen.fill_rect(0, horizon - 1.0, stage.width, stage.height)
-  glow(pen, stage.base, 0.62 * stage.width, 0.5 * stage.height, "190 110 60", 0.3)
+  glow(pen, stage.base, 0.62 * stage.width, 0.5 * stage.height, "200 124 72", 0.42)
   for _ in 0..260 {
     nearness = rng.float()
     (x, size) = (stage.width * rng.float(), 0.8 + 2.6 * nearness * rng.float())

@@ -8,13 +8,15 @@ import ../render/space { Camera, Point }
 import ../render/surface { angle_of, column_at }
 import ../rules/curve { rocking_degrees }
 import ../rules/grid { rows }
+import ./anansi { draw_anansi }
 import ./canvas { Pen, glow }
-import ../play/pose { Pose, ease_angle, resting_pose, rocking_at }
+import ../play/pose { Pose, ease, ease_angle, resting_pose, rocking_at }
 import ./sprite { Frame, Sprite }
 import ./vessel { draw_ghost, draw_mended, draw_shard }
+import ./water { draw_water, spill_reach, spout_clearance }
 
 // All that the pot's picture depends on.
-data PotLook { camera: Camera, seated: List<Bool> }
+data PotLook { camera: Camera, seated: List<Bool>, water: Int, flow: F64 }
 
 data LooseShard { number: Int, pose: Pose, sprite: Sprite<Camera> }
 
@@ -23,6 +25,7 @@ pub type Scene {
   pot: Sprite<PotLook>,
   shards: List<LooseShard>,
   angle: F64 = 0.0,
+  calabash_tilt: F64 = 0.0,
   clock: F64 = 0.0,
 }
 
@@ -40,6 +43,7 @@ pub fn Scene.advance(edit self, game: Play, stage: Layout, seconds: F64) {
   @clock += seconds
   share = 1.0 - (-16.0 * seconds).exp()
   @angle = ease_angle(@angle, angle_of(game.facing), share)
+  @calabash_tilt = ease(@calabash_tilt, if game.pouring == :idle { 0.0 } else { 1.0 }, share, 0.01)
   for edit shard in @shards {
     shard.pose = shard.pose.toward(resting_pose(game, stage, shard.number), share)
   }
@@ -48,6 +52,8 @@ pub fn Scene.advance(edit self, game: Play, stage: Layout, seconds: F64) {
 pub fn Scene.draw(edit self, pen: Pen, game: Play, stage: Layout) {
   draw_ghost_mouth(pen, game, stage)
   @draw_pot(pen, game, stage)
+  spout = stage.axis_at(game.mend.shape.height() + spout_clearance)
+  draw_anansi(pen, spout, stage.height / 640.0, @calabash_tilt, @clock)
   held = game.hand?.shard
   for edit shard in @shards {
     if game.mend.is_loose(shard.number) and held != shard.number {
@@ -80,15 +86,23 @@ fn draw_ghost_mouth(pen: Pen, game: Play, stage: Layout) {
 
 fn Scene.draw_pot(edit self, pen: Pen, game: Play, stage: Layout) {
   shape = game.mend.shape
-  look = PotLook { camera: stage.camera(column_at(@angle)), seated: game.mend.seated }
+  flow = if game.pouring == :idle { 0.0 } else { @clock }
+  look = PotLook {
+    camera: stage.camera(column_at(@angle)),
+    seated: game.mend.seated,
+    water: game.mend.water,
+    flow,
+  }
+
   frame = Frame {
     center: stage.axis_at(shape.height() / 2.0),
-    width: (2.0 * shape.widest_radius() + 10.0) * stage.scale,
-    height: (shape.height() + 60.0) * stage.scale,
+    width: (2.0 * shape.widest_radius() + 2.0 * spill_reach) * stage.scale,
+    height: (shape.height() + 2.4 * spout_clearance) * stage.scale,
   }
 
   @pot.update(look, look.camera, frame, (edit picture, camera) => {
     draw_mended(edit picture, camera, game, @materials)
+    draw_water(edit picture, camera, game, flow)
     draw_ghost(edit picture, camera, game, @materials)
   })
 

@@ -33,6 +33,7 @@ pub view Controls() {
       </Group>
       <div class="deeds">
         <Button move={:press} class="primary">{Move.press.label}</Button>
+        <Button move={:pour} class="pour"><Icon name={icons.droplets}/>{Move.pour.label}</Button>
       </div>
     </div>
   </section>

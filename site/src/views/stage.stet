@@ -29,6 +29,7 @@ fn animate(element: HTMLCanvasElement) {
     // A hidden tab gets no frames, so the gap is limited.
     seconds = min(now - last_frame, 250.0) / 1000.0
     last_frame = now
+    game.pass_time(seconds)
     pen = fresh_pen(element) else continue
     stage = layout_of(element)
     shown.advance(game.current, stage, seconds)

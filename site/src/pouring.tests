@@ -1,0 +1,44 @@
+import test_tabs { css, wait }
+import ./play/aim { point_of }
+import ./player { Player }
+import ./render/surface { Spot }
+
+with test_tabs
+
+// Looks at the wall a little to the left of the stream and the leak.
+fn is_wet(ama: Player, row: F64) -> Bool {
+  color = ama.color_at(point_of(ama.stage(), ama.twin.mend.shape, Spot { row, column: -4.0 }))
+  color.a == 255 and color.b > color.r + 15
+}
+
+// The heights and the volumes here were worked out separately, from the pot's outline.
+test "the water is drawn at the lowest hole, and the figures say the same" {
+  set_time_limit(120s)
+  var ama = Player()
+  for _ in 0..5 { ama.seat_lowest() }
+  expect ama.twin.mend.lowest_hole()?.row == 20
+  expect ama.tab.texts(css(".liters")) == ["0.0 of 13.4 liters"] and not is_wet(ama, 19.2)
+  expect ama.tab.texts(css(".proverbs li"))
+    == ["Fill it to the rim.", "Fill it to 22.0 cm.", "Fill it to 7.3 cm."]
+
+  for _ in 0..2 {
+    ama.pour()
+    expect ama.advice().starts_with("The water runs out 7.3 cm up.")
+    expect ama.tab.texts(css(".liters")) == ["1.4 of 13.4 liters"]
+    expect is_wet(ama, 19.2) and not is_wet(ama, 20.8)
+    expect ama.tab.texts(css(".regained"))
+      == ["It is the one who fetches the water who breaks the pot."]
+  }
+}
+
+test "water can be poured with a shard on the ghost, which isn't moved from its place" {
+  var ama = Player()
+  shard = ama.lowest_shard()
+  ama.face(shard)
+  ama.hold(ama.bed_of(shard), ama.place_of(shard))
+  for _ in 0..ama.twin.twists[shard] { ama.tab.press("q") }
+  ama.tab.press("p")
+  wait(2s)
+  expect ama.tab.texts(css(".liters")) != ["0.0 of 13.4 liters"]
+  expect ama.advice().ends_with("Press it in!")
+}
