@@ -87,3 +87,25 @@ aside h2 {
 .proverbs li { margin: 0; list-style: "◇  "; }
 .proverbs .regained { color: var(--cream); font: italic 1.02rem/1.2 var(--font-heading); list-style: "◆  "; }
 .proverbs .regained::marker { color: var(--gold); font-style: normal; }
+
+.inspector { min-height: 19.5rem; }
+.clues { display: grid; gap: 0.9rem; padding-top: 0.4rem; color: var(--faded); }
+.clues strong { color: var(--cream); }
+
+#close-up {
+  display: block;
+  width: 100%;
+  height: 11.5rem;
+  background: radial-gradient(closest-side, #5a3c42, transparent);
+  cursor: move;
+  touch-action: none;
+}
+
+.aspects { display: flex; align-items: center; gap: 0.2rem; }
+.aspects small { margin-right: auto; color: var(--faded); }
+.calipers { display: block; margin: 0.5rem 0 0; font-size: 0.875rem; }
+.calipers div { display: grid; grid-template-columns: 3rem 1fr 1fr; }
+.calipers dd { margin: 0; text-align: right; font-variant-numeric: tabular-nums; }
+
+.gauge { display: flex; flex-wrap: wrap; justify-content: space-between; align-items: baseline; }
+#section { width: 100%; height: 10rem; }

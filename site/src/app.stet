@@ -2,6 +2,7 @@ import widgets/shortcuts
 import widgets/tooltips
 import ./game { Move }
 import ./views/controls { Controls }
+import ./views/inspector { Inspector }
 import ./views/progress { Progress }
 import ./views/stage { Stage }
 
@@ -19,6 +20,7 @@ view Page() {
     <Stage/>
     <Controls/>
     <aside>
+      <Inspector/>
       <Progress/>
     </aside>
     <tooltips.Tooltips/>

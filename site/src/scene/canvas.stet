@@ -42,3 +42,13 @@ pub fn glow(pen: Pen, center: Point, across: F64, down: F64, rgb: Str, opacity: 
   pen.fill_rect(-1, -1, 2, 2)
   pen.restore()
 }
+
+// Has `draw` fill a canvas at every frame. It's given a pen, and the canvas's width and height.
+pub fn keep_drawing(canvas: HTMLCanvasElement, draw: fn(Pen, F64, F64)) {
+  loop {
+    _ = await Window.next_frame()
+    if fresh_pen(canvas) is some(pen) {
+      draw(pen, F64(canvas.client_width), F64(canvas.client_height))
+    }
+  }
+}

@@ -1,17 +1,31 @@
+import browser
 import ../game
 import ../play/proverbs { proverbs_in }
 import ../rules/grid { rows }
+import ../scene/canvas { keep_drawing }
+import ../scene/section { draw_section }
 
 pub view Progress() {
   live shape = game.current.mend.shape
   live water_row = game.current.mend.water_row()
 
-  <section>
+  <section class="gauge">
     <h2>"Water held"</h2>
     <p class="liters">
       <strong>{@shape.liters_below(@water_row).to_fixed(1)}</strong>
       " of {@shape.liters_below(F64(rows)).to_fixed(1)} liters"
     </p>
+    <canvas
+      id="section"
+      role="img"
+      aria-label="The pot cut in half, with its water and the curve of the shard"
+      on.mount={
+        await keep_drawing(
+          element,
+          (pen, width, height) => draw_section(pen, game.current, width, height),
+        )
+      }
+    ></canvas>
   </section>
   <section>
     <h2>"Wisdom regained"</h2>

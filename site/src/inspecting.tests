@@ -1,0 +1,57 @@
+import test_tabs { TestColor, css, wait }
+import ./player { Player }
+
+with test_tabs
+
+// The section's color at this many millimeters from the water pot's axis, and above its base.
+fn section_at(ama: Player, radius: F64, height: F64) -> TestColor {
+  box = ama.tab.bounding_box(css("#section"))
+  scale = 0.88 * box.height / 332.0
+  ama.tab.color_at(
+    css("#section"),
+    box.width / 2.0 + radius * scale,
+    0.95 * box.height - height * scale,
+  )
+}
+
+test "the calipers and the section compare the shard with the ghost under it" {
+  ama = Player()
+  shard = ama.lowest_shard()
+  expect ama.twin.models[shard].middle.row == 22.0
+  ama.drag(ama.bed_of(shard), ama.front_of(40.0))
+  expect ama.tab.texts(css(".calipers dd"))
+    == ["29 cm across", "12.6 mm wall", "28 cm across", "9.0 mm wall"]
+  expect section_at(ama, 138.0, 216.0) == TestColor { r: 255, g: 148, b: 102, a: 255 }
+
+  for _ in 0..6 { ama.tab.press("down") }
+  expect ama.tab.texts(css(".calipers dd"))[2..] == ["29 cm across", "12.6 mm wall"]
+  expect section_at(ama, 141.0, 89.0) == TestColor { r: 165, g: 232, b: 176, a: 255 }
+}
+
+test "the section shows water up to the lowest hole, and none above" {
+  var ama = Player()
+  expect ama.twin.mend.lowest_hole()?.row == 13  // That row is 31.5 mm up.
+  expect section_at(ama, 0.0, 27.0).a == 0
+  ama.pour()
+  expect section_at(ama, 0.0, 27.0).b == 224 and section_at(ama, 0.0, 36.0).a == 0
+}
+
+fn close_up(ama: Player) -> List<TestColor> {
+  wait(2s)
+  List.filled_by(5, i => ama.tab.color_at(css("#close-up"), 92.0 + 20.0 * F64(i), 85.0))
+}
+
+test "a shard can be turned over in the hand, without moving it on the ghost" {
+  ama = Player()
+  ama.tab.click("Next shard")
+  (painted, advice) = (close_up(ama), ama.advice())
+  ama.tab.point_at(css("#close-up"), 40.0, 40.0)
+  ama.tab.pointer_down()
+  ama.tab.point_at(css("#close-up"), 200.0, 90.0)
+  ama.tab.pointer_up()
+  expect close_up(ama) != painted and ama.advice() == advice
+  ama.tab.click("Paint")
+  expect close_up(ama) == painted
+  ama.tab.click("Inside")
+  expect close_up(ama) != painted
+}
