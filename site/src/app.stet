@@ -1,7 +1,9 @@
+import widgets/dialog
 import widgets/shortcuts
 import widgets/tooltips
 import ./game { Move }
 import ./views/controls { Controls }
+import ./views/header { Header }
 import ./views/inspector { Inspector }
 import ./views/progress { Progress }
 import ./views/stage { Stage }
@@ -16,13 +18,14 @@ view Page() {
     class="game dark"
     on.keydown={if @listener.press(event, @commands) is some(move) { game.make(move) }}
   >
-    <header><h1>"Mend Anansi’s Pot"</h1></header>
-    <Stage/>
+    <Header/>
+    <Stage key="{game.pot.name} {game.current.seed}"/>
     <Controls/>
     <aside>
       <Inspector/>
       <Progress/>
     </aside>
+    <dialog.ConfirmDialog/>
     <tooltips.Tooltips/>
   </main>
 }

@@ -1,20 +1,38 @@
 // The page's state, and what the player can do to it.
+import storage
 import ./play/grip { Grip, take_hold }
 import ./play/layout { Layout }
 import ./play/play { Play, column_step, row_step }
+import ./play/shelf { Shelf }
 import ./render/paint { Materials }
 import ./render/space { Point }
+import ./rules/pots { Pot }
 
-// Everyone's first pot breaks in the same way.
-const first_seed = 1
+live saved = storage.slot("shelf", Shelf())
 
-pub var current = Play(:water, first_seed)
+pub var current = @saved.value.resume(@saved.value.chosen)
 
-live pot = @current.pot
+pub live pot = @current.pot
 pub live materials = Frozen.of(Materials(@pot))
 
 pub fn stage_of(width: F64, height: F64) -> Layout {
   Layout(width, height, @current.mend.shape, @pot.loose_shards)
+}
+
+fn save() {
+  latest = @current
+  @saved.change(it => it.keep(latest))
+}
+
+pub fn choose(chosen: Pot) {
+  if chosen == @pot { return }
+  @current = @saved.value.resume(chosen)
+  save()
+}
+
+pub fn break_again() {
+  @current = Play(@pot, Random.below(1_000_000_000))
+  save()
 }
 
 // Each move has a button and a key.
@@ -55,7 +73,9 @@ pub fn make(move: Move) {
   }
 }
 
-fn press() { _ = @current.press() }
+fn press() {
+  if @current.press() { save() }
+}
 
 pub fn grab(event: PointerEvent) -> Grip {
   stage = stage_of(event.width, event.height)
@@ -82,5 +102,8 @@ pub fn drop_carried() {
 }
 
 pub fn pass_time(seconds: F64) {
-  if @current.pouring != :idle { @current.pour_for(seconds) }
+  if @current.pouring == :idle { return }
+  was_filling = @current.pouring == :filling
+  @current.pour_for(seconds)
+  if was_filling and @current.pouring != :filling { save() }
 }

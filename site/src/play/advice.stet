@@ -20,7 +20,7 @@ pub fn advice_for(game: Play) -> Text {
 
   match game.mend.loose_count() {
     0 => "The pot is whole. Pour, and see if it holds."
-    loose if loose == game.pot.loose_shards => "Anansi’s pot has fallen from the tree. Drag a thick shard onto its ghost, just above the foot."
+    _ if not game.is_begun() => "Anansi’s pot has fallen from the tree. Drag a thick shard onto its ghost, just above the foot."
     loose => "Anansi’s silk holds it fast. {loose.with_noun("shard", "shards")} to go."
   }
 }

@@ -59,6 +59,17 @@ pub fn Play.new(pot: Pot, seed: Int) -> Play {
   }
 }
 
+// A shard may need a later one for its neighbor, so they're all tried once for each.
+pub fn Play.replay(edit self, seated: [Int], water: Int) {
+  for _ in @scattered {
+    for shard in seated { _ = @mend.press(shard, home) }
+  }
+
+  @mend.pour(water.clamp(0, rows * steps_per_row))
+}
+
+pub fn Play.is_begun(self) -> Bool { @mend.loose_count() < @pot.loose_shards }
+
 // Lays a loose shard halfway up the ghost. Any other that was in the hand goes back to the ground.
 pub fn Play.pick_up(edit self, shard: Int) {
   if not @mend.is_loose(shard) { return }

@@ -30,7 +30,8 @@ fn build_model(shape: Shape, fracture: Fracture, smoothed: Surface, shard: Int) 
   for patch in patches {
     for side in Side.all {
       neighbor = patch.beside(side).map(it => fracture.owner(it))
-      if neighbor == shard { continue }
+      is_middle_of_base = patch.row == 0 and side == :below
+      if neighbor == shard or is_middle_of_base { continue }
       ends = ends_of(patch, side)
       (from, to) = (smoothed.spot_of(ends.0), smoothed.spot_of(ends.1))
       edges.add_quad(broken_face(shape, from, to))

@@ -29,3 +29,14 @@ test "the middle of a shard that lies across column 0 is on the shard" {
   patches = [118, 119, 0, 1, 2, 3].map(column => Patch { row: 20, column })
   expect middle_of(patches).column == 1.0
 }
+
+test "every vertex has a place and a direction" {
+  pot = each(Pot.all)
+  for solid in build_models(pot.shape(), shatter(pot.shape(), pot.loose_shards, each(0..6))) {
+    for mesh in [solid.outside, solid.inside, solid.edges] + solid.seams.values() {
+      for vertex in mesh.vertices {
+        expect vertex.position.length().is_finite() and vertex.normal.length().is_near(1.0, 1e-9)
+      }
+    }
+  }
+}

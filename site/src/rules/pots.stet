@@ -1,3 +1,4 @@
+import json { Json }
 import ./shape { Shape }
 
 // `loose_shards` leaves out the foot, which lands upright and is where each mend begins.
@@ -6,6 +7,10 @@ pub table Pot | title: Str      | loose_shards: Int {
   wine        | "Palm-wine jar" | 16
   wisdom      | "Pot of wisdom" | 24
 }
+
+Pot is Json
+
+pub fn Pot.next(self) -> Pot? { Pot.all.get(Int(self) + 1) }
 
 pub fn Pot.shape(self) -> Shape {
   match self {

@@ -22,10 +22,14 @@ pub view Inspector() {
   live held = game.current.hand?.shard
 
   <section class="inspector">
-    <h2>"In your hand"</h2>
+    <h2>
+      if game.current.mend.is_whole() { "The tale" } else { "In your hand" }
+    </h2>
     if @held is some(shard) {
       <Turntable shard={shard} key={shard}/>
       <Calipers shard={shard}/>
+    } else if game.current.mend.is_whole() {
+      <Tale/>
     } else {
       <div class="clues">
         <p>"Pick up a shard, and turn it over here. It tells you its height in three ways."</p>
@@ -35,6 +39,19 @@ pub view Inspector() {
       </div>
     }
   </section>
+}
+
+view Tale() {
+  <div class="clues">
+    <p>
+      "Anansi gathered all the world’s wisdom in a pot, and went to hide it up a tree. "
+      "He tied it to his belly, and couldn’t climb."
+    </p>
+    <p>
+      "“Tie it on your back,” called his son Ntikuma. So the pot didn’t hold it all! "
+      "Anansi let it fall in a temper, and wisdom ran out to everyone."
+    </p>
+  </div>
 }
 
 view Turntable(shard: Int) {

@@ -1,0 +1,57 @@
+import test_tabs { css, wait }
+import ./player { Player }
+
+with test_tabs
+
+test "a whole pot fills to the rim, leads on to the next, and is still full later" {
+  set_time_limit(180s)
+  var ama = Player()
+  for _ in 0..10 { ama.seat_lowest() }
+  expect ama.advice() == "The pot is whole. Pour, and see if it holds."
+  expect ama.tab.is_disabled("Next shard") and ama.tab.count(css(".regained")) == 0
+  ama.pour()
+  expect ama.tab.texts(css(".liters")) == ["13.4 of 13.4 liters"]
+  expect ama.advice().starts_with("It holds to the rim.") and ama.tab.count(css(".regained")) == 3
+
+  ama.tab.click("Mend the next pot")
+  ama.tab.reload()
+  expect ama.tab.attribute("Palm-wine jar", "aria-pressed") == "true"
+  expect ama.tab.count(css(".regained")) == 0
+  ama.tab.click("Water pot")
+  expect ama.tab.texts(css(".liters")) == ["13.4 of 13.4 liters"]
+}
+
+test "a mend is only broken again if the player agrees" {
+  set_time_limit(120s)
+  var ama = Player()
+  ama.seat_lowest()
+  ama.tab.click("Break it again")
+  ama.tab.click("Cancel")
+  ama.tab.reload()
+  expect ama.advice().ends_with(" 9 shards to go.")
+  ama.tab.click("Break it again")
+  ama.tab.click("Drop it")
+  ama.tab.reload()
+  expect ama.advice().starts_with("Anansi’s pot has fallen")
+}
+
+test "changing pots empties the hand and stops the water" {
+  set_time_limit(120s)
+  ama = Player()
+  ama.tab.click("Pot of wisdom")
+  for key in ["n", "n", "p"] { ama.tab.press(key) }
+  ama.tab.click("Water pot")
+  wait(3s)
+  expect ama.tab.is_disabled("Put down") and ama.tab.texts(css(".liters")) == ["0.0 of 13.4 liters"]
+}
+
+test "pouring in one tab doesn't lose a shard that was seated in another" {
+  set_time_limit(120s)
+  var kofi = Player(), ama = Player()
+  ama.seat_lowest()
+  kofi.pour()
+  ama.tab.reload()
+  wait(1s)
+  expect ama.color_at(ama.bed_of(kofi.lowest_shard())).a == 0
+  expect ama.tab.texts(css(".liters")) == kofi.tab.texts(css(".liters"))
+}

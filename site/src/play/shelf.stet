@@ -1,0 +1,34 @@
+// What's kept between visits. It holds only what the player did, and that's replayed through the
+// rules, so a save that's been tampered with can't break them.
+import json { Json }
+import ../rules/pots { Pot }
+import ./play { Play }
+
+// Each pot breaks in the same way for everyone, the first time.
+const first_seed = 1
+
+data Repair { seed: Int, seated: List<Int> = [], water: Int = 0 }
+Repair is Json
+
+// `repairs` has one for each pot that's been tried, by its name.
+pub type Shelf { pub readonly chosen: Pot = :water, repairs: Map<Text, Repair> = Map() }
+pub Shelf is Json
+
+pub fn Shelf.new() -> Shelf { Shelf {} }
+
+// If another tab has been mending the same pieces, its work is kept too.
+pub fn Shelf.keep(edit self, game: Play) {
+  @chosen = game.pot
+  edit repair = @repairs.get_or_insert(game.pot.name, Repair { seed: game.seed })
+  if repair.seed != game.seed { repair = Repair { seed: game.seed } }
+  repair.seated =
+    game.scattered.filter(shard => game.mend.seated[shard] or repair.seated.has(shard))
+  repair.water = max(repair.water, game.mend.water)
+}
+
+pub fn Shelf.resume(self, pot: Pot) -> Play {
+  repair = @repairs.get(pot.name) else return Play(pot, first_seed)
+  var game = Play(pot, repair.seed)
+  game.replay(repair.seated, repair.water)
+  game
+}

@@ -1,0 +1,44 @@
+import icons { Icon }
+import widgets/dialog
+import ../game
+import ../rules/pots { Pot }
+
+action ask_to_break() {
+  skip if running
+
+  detail = "It will break in a new way, and this mend will be lost."
+  if not game.current.is_begun()
+      or await dialog.confirm(
+        "Drop this pot again?",
+        detail: detail,
+        accept: "Drop it",
+        is_destructive: true,
+      ) {
+    game.break_again()
+  }
+}
+
+pub view Header() {
+  <header>
+    <h1>"Mend Anansi’s Pot"</h1>
+    <div class="segmented" role="group" aria-label="Pots">
+      for pot in Pot.all {
+        <button
+          aria-pressed={pot == game.pot}
+          data-tip="{pot.loose_shards} shards"
+          on.click={game.choose(pot)}
+        >
+          {pot.title}
+        </button>
+      }
+    </div>
+    <button
+      class="ghost icon"
+      aria-label="Break it again"
+      data-tip="Break it again"
+      on.click={ask_to_break()}
+    >
+      <Icon name={icons.hammer}/>
+    </button>
+  </header>
+}
