@@ -109,3 +109,34 @@ aside h2 {
 
 .gauge { display: flex; flex-wrap: wrap; justify-content: space-between; align-items: baseline; }
 #section { width: 100%; height: 10rem; }
+
+dialog.help { width: 46rem; }
+.help .columns { --column-width: 13rem; }
+.help ol { display: grid; gap: 0.8rem; align-content: start; margin: 0; padding-left: 1.2rem; }
+.help strong { color: var(--gold); }
+
+@media (max-width: 54rem) {
+  .game {
+    grid-template:
+      "header" auto
+      "stage" max(19rem, 100svh - 17.5rem)
+      "controls" auto
+      "aside" auto
+      / minmax(0, 1fr);
+    height: auto;
+  }
+
+  .controls { padding-inline: 0.4rem; }
+  .advice { font-size: 1rem; }
+  aside { display: grid; grid-template-columns: repeat(auto-fit, minmax(18rem, 1fr)); }
+}
+
+@media (max-width: 44rem) {
+  .game > header { flex-wrap: wrap; gap: 0.2rem 0; padding: 0.3rem 0.6rem 0.6rem; }
+  .game > header .segmented { order: 1; width: 100%; }
+  .segmented button { flex: 1; }
+  h1 { font-size: 1.25rem; }
+  .moves { gap: 0.5rem; }
+  .moves button { min-width: 2.3rem; }
+  .moves .icon { width: 2.3rem; }
+}

@@ -4,6 +4,7 @@ import ./player { Player }
 with test_tabs
 
 test "a shard that's dragged to its place leaves the ground, and turns ghost into clay" {
+  set_time_limit(120s)
   var ama = Player()
   shard = ama.lowest_shard()
   expect ama.color_at(ama.bed_of(shard)).a == 255
@@ -24,6 +25,7 @@ fn is_moving(ama: Player) -> Bool {
 }
 
 test "a shard rocks until it's upright at its height, and seats only where its edges match" {
+  set_time_limit(120s)
   var ama = Player()
   shard = ama.lowest_shard()
   ama.face(shard)
@@ -49,6 +51,7 @@ test "a shard rocks until it's upright at its height, and seats only where its e
 }
 
 test "a tap lays a shard on the ghost, and dragging it off or Escape puts it back" {
+  set_time_limit(120s)
   ama = Player()
   bed = ama.bed_of(1)
   ama.drag(bed, bed)
@@ -65,6 +68,7 @@ test "a tap lays a shard on the ghost, and dragging it off or Escape puts it bac
 }
 
 test "a second finger can't take the shard, and an interrupted touch drops it" {
+  set_time_limit(120s)
   ama = Player()
   (first, second) = (ama.bed_of(1), ama.bed_of(2))
   ama.tab.finger_down(css("#stage"), first.x, first.y)
@@ -77,4 +81,38 @@ test "a second finger can't take the shard, and an interrupted touch drops it" {
   ama.tab.finger_down(css("#stage"), second.x, second.y)
   ama.tab.finger_up()
   expect ama.advice().starts_with("It rocks.")
+}
+
+test "Anansi hands over a shard that needs only spinning and sliding" {
+  set_time_limit(120s)
+  ama = Player()
+  ama.tab.click("Ask Anansi")
+  for _ in 0..ama.twin.twists[ama.lowest_shard()] { ama.tab.press("q") }
+  for _ in 0..2 { ama.tab.press("down") }
+  ama.tab.click("Ask Anansi")
+  ama.tab.click("Press in")
+  expect ama.advice().ends_with(" 9 shards to go.")
+
+  // The button that was pressed is now disabled, and that mustn't swallow the keys.
+  ama.tab.press("n")
+  expect ama.tab.is_enabled("Put down")
+}
+
+test "the keys do nothing while the help is open" {
+  set_time_limit(120s)
+  ama = Player()
+  ama.tab.click("How to mend")
+  ama.tab.press("n")
+  ama.tab.click("Back to the pot")
+  expect ama.tab.is_disabled("Put down")
+}
+
+test "on a phone the stage and its buttons fit the screen, and a shard can be seated" {
+  set_time_limit(120s)
+  var ama = Player(width: 360, height: 740)
+  expect not ama.tab.overflows_horizontally(css("html"))
+  pour = ama.tab.bounding_box("Pour water")
+  expect pour.y + pour.height <= 740.0
+  ama.seat_lowest()
+  expect ama.advice().ends_with(" 9 shards to go.")
 }

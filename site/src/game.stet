@@ -46,12 +46,13 @@ pub table Move | label: Str           | keys: Str {
   turn_right   | "Turn the pot right" | "right"
   press        | "Press in"           | "s"
   pour         | "Pour water"         | "p"
+  hint         | "Ask Anansi"         | "h"
   put_down     | "Put down"           | "escape"
 }
 
 pub fn can_make(move: Move) -> Bool {
   match move {
-    :next => not @current.mend.is_whole()
+    :next | :hint => not @current.mend.is_whole()
     :turn_left | :turn_right | :pour => true
     else => @current.hand is not none
   }
@@ -69,6 +70,7 @@ pub fn make(move: Move) {
     :turn_right => @current.turn_pot(column_step)
     :press => press()
     :pour => @current.start_pouring()
+    :hint => @current.hint()
     :put_down => @current.put_down()
   }
 }

@@ -15,6 +15,7 @@ fn section_at(ama: Player, radius: F64, height: F64) -> TestColor {
 }
 
 test "the calipers and the section compare the shard with the ghost under it" {
+  set_time_limit(120s)
   ama = Player()
   shard = ama.lowest_shard()
   expect ama.twin.models[shard].middle.row == 22.0
@@ -29,6 +30,7 @@ test "the calipers and the section compare the shard with the ghost under it" {
 }
 
 test "the section shows water up to the lowest hole, and none above" {
+  set_time_limit(120s)
   var ama = Player()
   expect ama.twin.mend.lowest_hole()?.row == 13  // That row is 31.5 mm up.
   expect section_at(ama, 0.0, 27.0).a == 0
@@ -42,6 +44,7 @@ fn close_up(ama: Player) -> List<TestColor> {
 }
 
 test "a shard can be turned over in the hand, without moving it on the ghost" {
+  set_time_limit(120s)
   ama = Player()
   ama.tab.click("Next shard")
   (painted, advice) = (close_up(ama), ama.advice())

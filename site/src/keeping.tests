@@ -13,7 +13,7 @@ test "a whole pot fills to the rim, leads on to the next, and is still full late
   expect ama.tab.texts(css(".liters")) == ["13.4 of 13.4 liters"]
   expect ama.advice().starts_with("It holds to the rim.") and ama.tab.count(css(".regained")) == 3
 
-  ama.tab.click("Mend the next pot")
+  ama.tab.click("Next pot")
   ama.tab.reload()
   expect ama.tab.attribute("Palm-wine jar", "aria-pressed") == "true"
   expect ama.tab.count(css(".regained")) == 0

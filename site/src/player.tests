@@ -60,7 +60,11 @@ pub fn Player.drag(self, from: Point, to: Point) {
 pub fn Player.face(edit self, shard: Int) {
   turn = (@twin.facing - @twin.models[shard].middle.column).floor_mod(120.0)
   pixels = (3.0 * turn).to_radians() * @twin.mend.shape.widest_radius() * @stage().scale
-  @drag(Point { x: 5.0, y: 5.0 }, Point { x: 5.0 + pixels, y: 5.0 })
+  strokes = (pixels / (@stage().width - 10.0)).ceil().to_int_clamped()
+  for _ in 0..strokes {
+    @drag(Point { x: 5.0, y: 5.0 }, Point { x: 5.0 + pixels / F64(strokes), y: 5.0 })
+  }
+
   @twin.turn_pot(turn)
 }
 

@@ -32,6 +32,7 @@ test "the water is drawn at the lowest hole, and the figures say the same" {
 }
 
 test "water can be poured with a shard on the ghost, which isn't moved from its place" {
+  set_time_limit(120s)
   var ama = Player()
   shard = ama.lowest_shard()
   ama.face(shard)

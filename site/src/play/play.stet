@@ -82,6 +82,16 @@ pub fn Play.pick_next(edit self) {
   if in_turn.first_where(it => @mend.is_loose(it)) is some(shard) { @pick_up(shard) }
 }
 
+// Hands over the shard for the lowest hole, and brings that hole to the front. The player still has
+// to find which way up it goes, and how high.
+pub fn Play.hint(edit self) {
+  hole = @mend.lowest_hole() else return
+  shard = @mend.fracture.owner(hole)
+  if @hand?.shard != shard { @pick_up(shard) }
+  aside = if @hand?.place is some(:laid(spot)) { spot.column } else { 0.0 }
+  @facing = @models[shard].middle.column - aside
+}
+
 pub fn Play.put_down(edit self) { @hand = none }
 
 pub fn Play.move_to(edit self, place: Place) {

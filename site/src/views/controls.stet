@@ -32,12 +32,13 @@ pub view Controls() {
         <IconButton move={:turn_right}><Icon name={icons.arrow_right}/></IconButton>
       </Group>
       <div class="deeds">
+        <Button move={:hint}>{Move.hint.label}</Button>
         if not game.current.mend.is_full() {
           <Button move={:press} class="primary">{Move.press.label}</Button>
         } else if game.pot.next() is some(next) {
-          <button class="primary" on.click={game.choose(next)}>"Mend the next pot"</button>
+          <button class="primary" on.click={game.choose(next)}>"Next pot"</button>
         } else {
-          <button class="primary" on.click={game.break_again()}>"Let it fall again"</button>
+          <button class="primary" on.click={game.break_again()}>"Play again"</button>
         }
         <Button move={:pour} class="pour"><Icon name={icons.droplets}/>{Move.pour.label}</Button>
       </div>

@@ -2,6 +2,7 @@ import icons { Icon }
 import widgets/dialog
 import ../game
 import ../rules/pots { Pot }
+import ./help { Help }
 
 action ask_to_break() {
   skip if running
@@ -19,6 +20,8 @@ action ask_to_break() {
 }
 
 pub view Header() {
+  var shows_help = false
+
   <header>
     <h1>"Mend Anansi’s Pot"</h1>
     <div class="segmented" role="group" aria-label="Pots">
@@ -32,13 +35,14 @@ pub view Header() {
         </button>
       }
     </div>
-    <button
-      class="ghost icon"
-      aria-label="Break it again"
-      data-tip="Break it again"
-      on.click={ask_to_break()}
-    >
-      <Icon name={icons.hammer}/>
-    </button>
+    <Tool label="Break it again" on.click={ask_to_break()}><Icon name={icons.hammer}/></Tool>
+    <Tool label="How to mend" on.click={@shows_help = true}>
+      <Icon name={icons.circle_question_mark}/>
+    </Tool>
   </header>
+  if @shows_help { <Help on.close={@shows_help = false}/> }
+}
+
+view Tool(label: Str, children: view(), ...button) {
+  <button class="ghost icon" aria-label={label} data-tip={label} ...>children()</button>
 }
