@@ -17,7 +17,7 @@ test "a shard that's dragged to its place leaves the ground, and turns ghost int
 
 // Whether the picture changes anywhere along a line up the front of the pot.
 fn is_moving(ama: Player) -> Bool {
-  wait(2s)
+  wait(3s)
   points = List.filled_by(8, i => ama.front_of(22.0 + 2.0 * F64(i)))
   before = points.map(point => ama.color_at(point))
   wait(250ms)
@@ -115,4 +115,15 @@ test "on a phone the stage and its buttons fit the screen, and a shard can be se
   expect pour.y + pour.height <= 740.0
   ama.seat_lowest()
   expect ama.advice().ends_with(" 9 shards to go.")
+}
+
+test "a new pot falls before its shards land, unless the player has asked for less motion" {
+  set_time_limit(120s)
+  ama = Player()
+  for is_reduced in [false, true] {
+    ama.tab.set_reduced_motion(is_reduced)
+    ama.tab.reload()
+    wait(500ms)
+    expect ama.color_at(ama.bed_of(ama.lowest_shard())).a == (if is_reduced { 255 } else { 0 })
+  }
 }

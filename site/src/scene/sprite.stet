@@ -8,6 +8,9 @@ import ../render/texture { max_pixels }
 const full_detail = 2.0
 const moving_scale = 1.3
 
+// A slow drag pauses for a frame or two, and sharpening the picture each time would make it jerk.
+const frames_before_sharpening = 4
+
 // A picture that's kept from one frame to the next, since it's slow to draw and quick to copy.
 // `look` has all that it depends on.
 pub type Sprite<Look: Equal + Copy + Owned> {
@@ -15,6 +18,7 @@ pub type Sprite<Look: Equal + Copy + Owned> {
   look: Look? = none,
   corner: Point = Point { x: 0.0, y: 0.0 },
   detail: F64 = 1.0,
+  still_frames: Int = 0,
 }
 
 pub fn Sprite.new() -> Sprite<Look> { Sprite { canvas: OffscreenCanvas(1, 1) } }
@@ -32,7 +36,8 @@ pub fn Sprite.update(
   draw: fn(edit Picture, Camera),
 ) {
   is_still = @look == look
-  if is_still and @detail == full_detail { return }
+  @still_frames = if is_still { @still_frames + 1 } else { 0 }
+  if is_still and (@detail == full_detail or @still_frames < frames_before_sharpening) { return }
   detail = if is_still {
     full_detail
   } else {

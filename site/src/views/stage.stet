@@ -21,7 +21,8 @@ fn keep_backdrop(element: HTMLCanvasElement) {
 }
 
 fn animate(element: HTMLCanvasElement) {
-  var shown = Scene(game.current, layout_of(element), game.materials)
+  is_calm = Window.matches_media("(prefers-reduced-motion: reduce)")
+  var shown = Scene(game.current, layout_of(element), game.materials, is_calm)
   var last_frame = await Window.next_frame()
   loop {
     now = await Window.next_frame()
