@@ -6,7 +6,9 @@ import ./play/play { Play, column_step, row_step }
 import ./play/shelf { Shelf }
 import ./render/paint { Materials }
 import ./render/space { Point }
+import ./rules/grid { rows }
 import ./rules/pots { Pot }
+import ./sound
 
 live saved = storage.slot("shelf", Shelf())
 
@@ -76,7 +78,12 @@ pub fn make(move: Move) {
 }
 
 fn press() {
-  if @current.press() { save() }
+  if @current.press() {
+    save()
+    sound.clink(1.0 - F64(@current.mend.loose_count()) / F64(@pot.loose_shards))
+  } else {
+    sound.knock()
+  }
 }
 
 pub fn grab(event: PointerEvent) -> Grip {
@@ -106,6 +113,11 @@ pub fn drop_carried() {
 pub fn pass_time(seconds: F64) {
   if @current.pouring == :idle { return }
   was_filling = @current.pouring == :filling
+  row_before = @current.mend.water_row().floor()
   @current.pour_for(seconds)
-  if was_filling and @current.pouring != :filling { save() }
+  if @current.mend.water_row().floor() > row_before { sound.bubble(row_before / F64(rows)) }
+  if was_filling and @current.pouring != :filling {
+    save()
+    if @current.mend.is_full() { sound.fanfare() }
+  }
 }

@@ -55,3 +55,12 @@ test "pouring in one tab doesn't lose a shard that was seated in another" {
   expect ama.color_at(ama.bed_of(kofi.lowest_shard())).a == 0
   expect ama.tab.texts(css(".liters")) == kofi.tab.texts(css(".liters"))
 }
+
+test "the sound stays off after a reload" {
+  set_time_limit(120s)
+  tab = Player().tab
+  tab.click("Turn sound off")
+  tab.reload()
+  tab.click("Turn sound on")
+  expect tab.is_visible("Turn sound off")
+}

@@ -2,6 +2,7 @@ import icons { Icon }
 import widgets/dialog
 import ../game
 import ../rules/pots { Pot }
+import ../sound
 import ./help { Help }
 
 action ask_to_break() {
@@ -36,6 +37,12 @@ pub view Header() {
       }
     </div>
     <Tool label="Break it again" on.click={ask_to_break()}><Icon name={icons.hammer}/></Tool>
+    <Tool
+      label={if sound.is_muted { "Turn sound on" } else { "Turn sound off" }}
+      on.click={sound.toggle()}
+    >
+      <Icon name={if sound.is_muted { icons.volume_x } else { icons.volume_2 }}/>
+    </Tool>
     <Tool label="How to mend" on.click={@shows_help = true}>
       <Icon name={icons.circle_question_mark}/>
     </Tool>
