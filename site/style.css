@@ -104,13 +104,16 @@ aside h2 {
 .aspects { display: flex; align-items: center; gap: 0.2rem; }
 .aspects small { margin-right: auto; color: var(--faded); }
 .calipers { display: block; margin: 0.5rem 0 0; font-size: 0.875rem; }
-.calipers div { display: grid; grid-template-columns: 3rem 1fr 1fr; }
+.calipers div { display: grid; align-items: baseline; grid-template-columns: 3rem 1fr 1fr; }
 .calipers dd { margin: 0; text-align: right; font-variant-numeric: tabular-nums; }
 
 .gauge { display: flex; flex-wrap: wrap; justify-content: space-between; align-items: baseline; }
 #section { width: 100%; height: 10rem; }
 
-dialog.help { width: 46rem; }
+dialog { background: var(--panel); color: var(--cream); }
+dialog.help { width: 42rem; }
+.help h2 { font: 600 1.4rem var(--font-heading); }
+.help li { font-size: 1rem; }
 .help .columns { --column-width: 13rem; }
 .help ol { display: grid; gap: 0.8rem; align-content: start; margin: 0; padding-left: 1.2rem; }
 .help strong { color: var(--gold); }

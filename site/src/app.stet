@@ -9,12 +9,15 @@ import ./views/inspector { Inspector }
 import ./views/progress { Progress }
 import ./views/stage { Stage }
 
+// A key that has nothing to do is left to the browser, so that the arrows can still scroll.
+live usable = help.commands.filter(command => game.can_make(command.id))
+
 view Page() {
   var listener = shortcuts.Listener()
 
   <main
     class="game dark"
-    on.keydown={if @listener.press(event, help.commands) is some(move) { game.make(move) }}
+    on.keydown={if @listener.press(event, @usable) is some(move) { game.make(move) }}
   >
     <Header/>
     <Stage key="{game.pot.name} {game.current.seed}"/>

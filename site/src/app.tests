@@ -127,3 +127,8 @@ test "a new pot falls before its shards land, unless the player has asked for le
     expect ama.color_at(ama.bed_of(ama.lowest_shard())).a == (if is_reduced { 255 } else { 0 })
   }
 }
+
+test "the page survives being used at random" {
+  set_time_limit(180s)
+  Player().tab.run_random_steps(40)
+}

@@ -19,7 +19,7 @@ test "the water is drawn at the lowest hole, and the figures say the same" {
   expect ama.twin.mend.lowest_hole()?.row == 20
   expect ama.tab.texts(css(".liters")) == ["0.0 of 13.4 liters"] and not is_wet(ama, 19.2)
   expect ama.tab.texts(css(".proverbs li"))
-    == ["Fill it to the rim.", "Fill it to 22.0 cm.", "Fill it to 7.3 cm."]
+    == ["A proverb waits at the rim.", "A proverb waits at 22.0 cm.", "A proverb waits at 7.3 cm."]
 
   for _ in 0..2 {
     ama.pour()

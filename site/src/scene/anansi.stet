@@ -1,7 +1,7 @@
 // Anansi hangs over the pot by a thread. He's drawn from the lip of the calabash that he holds.
 import browser
 import ../render/space { Point }
-import ./canvas { Pen, fill_oval }
+import ./canvas { Pen, fill_oval, glow }
 
 const black = "#130b14"
 const cream = "#f6e4c0"
@@ -12,6 +12,7 @@ pub fn draw_anansi(pen: Pen, spout: Point, size: F64, tilt: F64, seconds: F64) {
   pen.translate(spout.x, spout.y)
   pen.scale(size, size)
   pen.translate(0, (1.0 - tilt) * (2.5 * (1.4 * seconds).sin() - 14.0))
+  glow(pen, Point { x: 78.0, y: -26.0 }, 80.0, 80.0, "255 190 130", 0.4)
   stroke(pen, "M78 -50 V{-spout.y / size}", "#ffe9bbaa", 1.0)
   draw_legs(pen, tilt, 3.0 * (2.1 * seconds).sin())
   draw_body(pen, is_blinking: seconds.floor_mod(4.7) > 4.55)

@@ -34,9 +34,11 @@ pub view Progress() {
         if @water_row >= F64(proverb.row) {
           <li class="regained">{proverb.words}</li>
         } else if proverb.row == rows {
-          <li>"Fill it to the rim."</li>
+          <li>"A proverb waits at the rim."</li>
         } else {
-          <li>"Fill it to {(@shape.ring_at(F64(proverb.row)).height / 10.0).to_fixed(1)} cm."</li>
+          <li>
+            "A proverb waits at {(@shape.ring_at(F64(proverb.row)).height / 10.0).to_fixed(1)} cm."
+          </li>
         }
       }
     </ul>
