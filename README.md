@@ -65,5 +65,5 @@ forged one can't break them. No test checks how the sounds sound, or how the sce
 | scene/ | What's drawn on the 2D canvases |
 | views/, game.stet | The markup, and the page's state |
 
-The page uses Stet's look, icons, dialog, tooltips, shortcuts and gestures. It leaves out toasts,
-since its one line of advice has to stay in view, and zoomable, since a drag here turns the pot.
+The page uses Stet's look, icons, dialog, toasts, tooltips, shortcuts and gestures. It leaves out
+zoomable, since a drag here turns the pot.

@@ -118,7 +118,18 @@ dialog.help { width: 42rem; }
 .help ol { display: grid; gap: 0.8rem; align-content: start; margin: 0; padding-left: 1.2rem; }
 .help strong { color: var(--gold); }
 
+.toast { border-color: var(--gold); background: var(--night); color: var(--cream); font: italic 1.1rem var(--font-heading); }
+
+@media (max-height: 46rem) {
+  .inspector { min-height: 16.2rem; }
+  .clues { gap: 0.5rem; }
+  #close-up { height: 8.5rem; }
+  #section { height: 8.5rem; }
+}
+
 @media (max-width: 54rem) {
+  .toasts { --toasts-inset: 0.5rem 0.5rem auto auto; }
+
   .game {
     grid-template:
       "header" auto

@@ -1,8 +1,10 @@
 // The page's state, and what the player can do to it.
 import storage
+import widgets/toasts
 import ./play/grip { Grip, take_hold }
 import ./play/layout { Layout }
 import ./play/play { Play, column_step, row_step }
+import ./play/proverbs { proverbs_in }
 import ./play/shelf { Shelf }
 import ./render/paint { Materials }
 import ./render/space { Point }
@@ -113,11 +115,18 @@ pub fn drop_carried() {
 pub fn pass_time(seconds: F64) {
   if @current.pouring == :idle { return }
   was_filling = @current.pouring == :filling
-  row_before = @current.mend.water_row().floor()
+  row_before = @current.mend.water_row()
   @current.pour_for(seconds)
-  if @current.mend.water_row().floor() > row_before { sound.bubble(row_before / F64(rows)) }
+  announce_rise(row_before, @current.mend.water_row())
   if was_filling and @current.pouring != :filling {
     save()
     if @current.mend.is_full() { sound.fanfare() }
+  }
+}
+
+fn announce_rise(from: F64, to: F64) {
+  if to.floor() > from.floor() { sound.bubble(to / F64(rows)) }
+  for proverb in proverbs_in(@pot) {
+    if from < F64(proverb.row) <= to { toasts.show("“{proverb.words}”", duration: 8s) }
   }
 }

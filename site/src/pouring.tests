@@ -21,8 +21,10 @@ test "the water is drawn at the lowest hole, and the figures say the same" {
   expect ama.tab.texts(css(".proverbs li"))
     == ["A proverb waits at the rim.", "A proverb waits at 22.0 cm.", "A proverb waits at 7.3 cm."]
 
-  for _ in 0..2 {
+  // Pouring again changes nothing, and doesn't repeat the proverb's notice.
+  for notices in [1, 0] {
     ama.pour()
+    expect ama.tab.count(css(".toast"), showing: "who fetches the water") == notices
     expect ama.advice().starts_with("The water runs out 7.3 cm up.")
     expect ama.tab.texts(css(".liters")) == ["1.4 of 13.4 liters"]
     expect is_wet(ama, 19.2) and not is_wet(ama, 20.8)
