@@ -5,6 +5,7 @@ import ./play/layout { Layout }
 import ./play/play { Play }
 import ./render/space { Point }
 import ./render/surface { Spot }
+import ./rules/pots { Pot }
 
 pub data Player { tab: BrowserTab, twin: Play }
 
@@ -15,6 +16,12 @@ pub fn Player.new(width: Int = 920, height: Int = 560) -> Player {
   tab.visit("/")
   wait(3s)
   Player { tab, twin: Play(:water, 1) }
+}
+
+pub fn Player.choose(edit self, pot: Pot) {
+  @tab.click(pot.title)
+  @twin = Play(pot, 1)
+  wait(3s)
 }
 
 pub fn Player.stage(self) -> Layout {
