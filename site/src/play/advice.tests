@@ -1,5 +1,7 @@
 import ../render/surface { Spot }
 import ../rules/grid { Patch }
+import ../rules/pots { Pot }
+import ./mender { leaky_stages }
 
 // The advice when the water pot's shard that has this row is laid `rise` rows too high.
 fn advice_at(row: Int, rise: F64, twist: Int = 0) -> Text {
@@ -19,4 +21,31 @@ test "the advice points a shard the right way" {
   expect advice_at(22, 0.0, twist: 6).contains("upside down")
   expect advice_at(22, 0.0, twist: 11).contains("Spin it")
   expect advice_at(59, 0.0).contains("no neighbor")
+}
+
+// The number that the advice has just before these words.
+fn number_before(words: Str, game: Play) -> Int? {
+  advice = advice_for(game)
+  (before, some(_)) = advice.cut_text(" {words}") else return none
+  (try before.split(' ').list().last()).to_int()
+}
+
+fn climbs_with(game: Play, shards: [Int]) -> Bool {
+  var later = copy game
+  later.replay(shards, 1)
+  later.mend.water > game.mend.water
+}
+
+// Finds by trial the shards without which the water won't climb, whatever else is seated.
+fn needed_shards(game: Play) -> List<Int> {
+  loose = game.scattered.filter(shard => game.mend.is_loose(shard))
+  loose.filter(shard => not climbs_with(game, loose.filter(other => other != shard)))
+}
+
+test "the water climbs with as many shards as the advice promises, and with no fewer" {
+  set_time_limit(120s)
+  for game in leaky_stages(each(Pot.all), each(0..4)) {
+    needed = needed_shards(game)
+    expect number_before("shard", game) == needed.size and climbs_with(game, needed)
+  }
 }
