@@ -18,6 +18,8 @@ It's written in Stet, whose pages are experimental. It has only been tried in Ch
 - **Drag the pot to turn it,** and let go of the shard where the broken edges match.
 - **Pour at any time.** The water climbs to the lowest hole, and brings back three proverbs on its
   way to the rim.
+- **Mend the leaks.** A leak is a missing shard whose place reaches down to the height of the lowest
+  hole. The page says how many there are, and the water can't climb until they're all in.
 
 Every move has a button and a key, which the help lists. "Ask Anansi" hands you the shard for the
 lowest hole. The browser keeps each pot's seated shards and water.
@@ -38,6 +40,9 @@ any break. The proofs are about calls that return, and don't rule out a panic.
    that the water and the holes are drawn at their rows, is only tested.
 4. **A mend can't get stuck.** The shard for the lowest hole will always seat in its place. That the
    pointer and the keys can bring it there is only tested.
+5. **The pot holds more water just when all of its leaks are in.** No other shards will do instead,
+   each leak will seat without waiting for another shard, and none is counted twice. That the page
+   gives this count is only tested.
 
 The drawing, the advice, the figures, the controls and saving are only tested. The page tests mend a
 whole pot by dragging, and read back pixels and numbers. A save is replayed through the rules, so a

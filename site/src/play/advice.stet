@@ -15,7 +15,8 @@ pub fn advice_for(game: Play) -> Text {
   if game.pouring == :filling { return "The water climbs…" }
   if game.mend.water == game.mend.holds() {
     height = game.mend.shape.ring_at(game.mend.water_row()).height / 10.0
-    return "The water runs out {height.to_fixed(1)} cm up. Mend that hole, and it will climb."
+    needed = game.mend.leaks().size.with_noun("shard", "shards")
+    return "The water runs out {height.to_fixed(1)} cm up. Seat {needed} where it leaks, and it will climb."
   }
 
   match game.mend.loose_count() {

@@ -1,6 +1,6 @@
 import ./curve { Placement, curve_agrees, home }
 import ./fracture { Fracture, foot }
-import ./grid { Column, Patch, Side, all_patches, rows }
+import ./grid { Column, Patch, Row, Side, all_patches, rows }
 import ./shape { Shape }
 
 // Water is measured in steps, so that it can rise smoothly through a row.
@@ -104,6 +104,25 @@ pub fn Mend.lowest_hole(self) -> Patch? {
   all_patches().first_where(patch => not @covers(patch))
 }
 
+fn Mend.is_missing_at(self, shard: Int, row: Row) -> Bool {
+  @is_loose(shard) and @fracture.shards[shard].any(patch => patch.row == row)
+}
+
+// The missing shards whose places reach down to the height of the lowest hole.
+pub fn Mend.leaks(self) -> List<Int> {
+  claim every shard: Int {
+    result.has(shard) == (@lowest_hole() is some(lowest) and @is_missing_at(shard, lowest.row))
+  }
+
+  // No shard is counted twice.
+  claim every later in 0..result.size {
+    every earlier in 0..later { result[earlier] != result[later] }
+  }
+
+  hole = @lowest_hole() else return []
+  List.filled_by(@seated.size, shard => shard).filter(shard => @is_missing_at(shard, hole.row))
+}
+
 // How many steps of water the pot will hold.
 pub fn Mend.holds(self) -> Int { (@lowest_hole()?.row else rows) * steps_per_row }
 
@@ -126,6 +145,41 @@ pub proof fn can_always_go_on(mend: Mend) {
 
   hole = mend.lowest_hole() else return
   prove mend.fracture.shards[mend.fracture.owner(hole)].has(hole) and mend.is_backed(hole, :below)
+}
+
+// However a mend goes on, it holds more water just when all of its leaks have been seated.
+pub proof fn climbs_once_leaks_are_seated(mend: Mend, later: Mend) {
+  require mend.lowest_hole() is not none and identical(later.fracture, mend.fracture)
+  require every shard in 0..mend.seated.size { later.seated[shard] or not mend.seated[shard] }
+  claim (later.holds() > mend.holds()) == mend.leaks().all(shard => later.seated[shard])
+
+  hole = mend.lowest_hole() else return
+  prove every leak in mend.leaks() {
+    mend.leaks().has(leak) and mend.is_missing_at(leak, hole.row)
+  }
+
+  prove every leak in mend.leaks() { later.seated[leak] or later.holds() <= mend.holds() } by {
+    missing_shard_limits_water(later, leak, hole.row)
+  }
+
+  next = later.lowest_hole() else return
+  shard = mend.fracture.owner(next)
+  prove not mend.covers(next) and mend.fracture.shards[shard].has(next)
+  prove if next.row == hole.row { mend.leaks().has(shard) }
+}
+
+proof fn missing_shard_limits_water(mend: Mend, shard: Int, row: Row) {
+  claim if mend.is_missing_at(shard, row) { mend.holds() <= row * steps_per_row }
+}
+
+// No other shard has to go in first, to give a leak a neighbor.
+pub proof fn each_leak_will_seat(mend: Mend, shard: Int) {
+  require mend.leaks().has(shard)
+  claim mend.is_loose(shard) and mend.fit(shard, home) == :seats
+
+  hole = mend.lowest_hole() else return
+  bottom = mend.fracture.shards[shard].first_where(patch => patch.row == hole.row) else return
+  prove mend.fracture.shards[shard].has(bottom) and mend.is_backed(bottom, :below)
 }
 
 pub fn Mend.water_row(self) -> F64 { F64(@water) / F64(steps_per_row) }

@@ -48,3 +48,11 @@ test "water climbs to the lowest hole, however much is mended above it" {
 
   expect mend.is_full() and mend.is_whole()
 }
+
+test "the leaks are the missing shards that reach lowest" {
+  var mend = stacked()
+  expect mend.leaks() == [1, 2, 3]
+  expect mend.press(2, home) and mend.press(4, home) and mend.leaks() == [1, 3]
+  expect mend.press(3, home) and mend.press(1, home) and mend.leaks() == [5]
+  expect mend.press(5, home) and mend.leaks().is_empty()
+}
