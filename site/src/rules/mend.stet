@@ -154,18 +154,10 @@ pub proof fn climbs_once_leaks_are_seated(mend: Mend, later: Mend) {
   claim (later.holds() > mend.holds()) == mend.leaks().all(shard => later.seated[shard])
 
   hole = mend.lowest_hole() else return
-  prove every leak in mend.leaks() {
-    mend.leaks().has(leak) and mend.is_missing_at(leak, hole.row)
-  }
 
   prove every leak in mend.leaks() { later.seated[leak] or later.holds() <= mend.holds() } by {
     missing_shard_limits_water(later, leak, hole.row)
   }
-
-  next = later.lowest_hole() else return
-  shard = mend.fracture.owner(next)
-  prove not mend.covers(next) and mend.fracture.shards[shard].has(next)
-  prove if next.row == hole.row { mend.leaks().has(shard) }
 }
 
 proof fn missing_shard_limits_water(mend: Mend, shard: Int, row: Row) {
