@@ -15,11 +15,22 @@ test "the water pot needs two shards before its water climbs" {
   ama.pour()
   expect_runs_out(ama, "3.1 cm", "0.1", "2 shards")
   ama.seat_lowest()
+  expect ama.advice()
+    == "It’s in! 9 shards to go. 1 leak is left before the water can climb past 3.1 cm."
   ama.pour()
   expect_runs_out(ama, "3.1 cm", "0.1", "1 shard")
   ama.seat_lowest()
   ama.pour()
   expect_runs_out(ama, "3.7 cm", "0.2", "2 shards")
+}
+
+test "a shard that isn't a leak goes in, and leaves both leaks" {
+  set_time_limit(120s)
+  var ama = Player()
+  ama.pour()
+  ama.seat(7)  // Its place ends one row above the water.
+  expect ama.advice()
+    == "It’s in! 9 shards to go. 2 leaks are left before the water can climb past 3.1 cm."
 }
 
 test "two leaks that lie side by side are both counted" {

@@ -75,9 +75,10 @@ pub fn Player.face(edit self, shard: Int) {
   @twin.turn_pot(turn)
 }
 
-// Carries the lowest shard to its place, and spins it upright on the way.
-pub fn Player.seat_lowest(edit self) {
-  shard = @lowest_shard()
+pub fn Player.seat_lowest(edit self) { @seat(@lowest_shard()) }
+
+// Carries a shard to its place, and spins it upright on the way.
+pub fn Player.seat(edit self, shard: Int) {
   @face(shard)
   @hold(@bed_of(shard), @place_of(shard))
   for _ in 0..@twin.twists[shard] { @tab.press("q") }
