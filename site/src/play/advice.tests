@@ -1,7 +1,7 @@
 import ../render/surface { Spot }
 import ../rules/grid { Patch }
 import ../rules/pots { Pot }
-import ./mender { leaky_stages }
+import ./mender { leaky_stages, try_to_seat }
 
 // The advice when the water pot's shard that has this row is laid `rise` rows too high.
 fn advice_at(row: Int, rise: F64, twist: Int = 0) -> Text {
@@ -48,4 +48,31 @@ test "the water climbs with as many shards as the advice promises, and with no f
     needed = needed_shards(game)
     expect number_before("shard", game) == needed.size and climbs_with(game, needed)
   }
+}
+
+// The water is standing, spilling, climbing or not yet poured as each shard goes in.
+test "every shard that seats is announced, whatever the water is doing then or does next" {
+  set_time_limit(120s)
+  var game = Play(each(Pot.all), each(0..2))
+  seconds = each(9.0, 0.5, 0.01, 0.0)
+  for _ in game.scattered {
+    for shard in copy game.scattered {
+      if game.mend.seated[shard] { continue }
+      if seconds > 0.0 { game.start_pouring() }
+      for _ in 0..3 { game.pour_for(seconds) }
+      if not try_to_seat(edit game, shard) { continue }
+      expect_announced(game)
+      for _ in 0..3 { game.pour_for(seconds) }
+      if not game.mend.is_full() { expect_announced(game) }
+    }
+  }
+
+  expect game.mend.is_whole()
+}
+
+fn expect_announced(game: Play) {
+  expect advice_for(game).starts_with("It’s in!")
+  expect number_before("shard", game) == game.scattered.count(it => not game.mend.seated[it])
+  leaks = if climbs_with(game, []) { none } else { some(needed_shards(game).size) }
+  expect number_before("leak", game) == leaks
 }
