@@ -56,6 +56,8 @@ forged one can't break them. No test checks how the sounds sound, or how the sce
 - No two breaks are alike. A broken face matches only the one that it came from, however similar
   another may look.
 - A shard slides by itself over the last two rows or four columns, and spins in twelfths of a turn.
+- When a shard seats, the page says so, with the shards that are left and any leaks that hold the
+  water back. That stays until you take another shard or pour again, or the pot is full.
 - A seated shard stays seated, and water stays in the pot.
 - If two tabs mend the same break, the work of both is kept, and shows after a reload. If they have
   different breaks of one pot, the last to save is kept.

@@ -7,7 +7,8 @@ test "a whole pot fills to the rim, leads on to the next, and is still full late
   set_time_limit(180s)
   var ama = Player()
   for _ in 0..10 { ama.seat_lowest() }
-  expect ama.advice() == "The pot is whole. Pour, and see if it holds."
+  expect ama.advice()
+    == "It’s in! The pot is whole, with 0 shards to go. Pour, and see if it holds."
   expect ama.tab.is_disabled("Next shard") and ama.tab.count(css(".regained")) == 0
   ama.pour()
   expect ama.tab.texts(css(".liters")) == ["13.4 of 13.4 liters"]

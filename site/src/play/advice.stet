@@ -1,5 +1,6 @@
 // Says in words what the player's hands would feel.
 import ../rules/curve { bend_at, twist_steps }
+import ../rules/mend { Mend }
 import ./play { Play, Trial }
 
 // A smaller difference of radius, in microns, is too hard to see to be worth a mention.
@@ -12,18 +13,37 @@ pub fn advice_for(game: Play) -> Text {
     return "It holds to the rim. Anansi will share its wisdom this time."
   }
 
-  if game.pouring == :filling { return "The water climbs…" }
-  if game.mend.water == game.mend.holds() {
-    height = game.mend.shape.ring_at(game.mend.water_row()).height / 10.0
-    needed = game.mend.leaks().size.with_noun("shard", "shards")
-    return "The water runs out {height.to_fixed(1)} cm up. Seat {needed} where it leaks, and it will climb."
+  is_held_back = game.mend.water == game.mend.holds()
+  if game.has_just_seated {
+    return "It’s in! {if is_held_back { leaks_left(game.mend) } else { progress_of(game) }}"
   }
 
+  if game.pouring == :filling { return "The water climbs…" }
+  if is_held_back { where_it_runs_out(game.mend) } else { progress_of(game) }
+}
+
+fn progress_of(game: Play) -> Text {
   match game.mend.loose_count() {
-    0 => "The pot is whole. Pour, and see if it holds."
+    0 => "The pot is whole, with 0 shards to go. Pour, and see if it holds."
     _ if not game.is_begun() => "Anansi’s pot has fallen from the tree. Drag a thick shard onto its ghost, just above the foot."
-    loose => "Anansi’s silk holds it fast. {loose.with_noun("shard", "shards")} to go."
+    loose => "Anansi’s silk holds it fast. {shards(loose)} to go."
   }
+}
+
+fn where_it_runs_out(mend: Mend) -> Text {
+  needed = shards(mend.leaks().size)
+  "The water runs out {water_height(mend)} up. Seat {needed} where it leaks, and it will climb."
+}
+
+fn leaks_left(mend: Mend) -> Text {
+  (loose, leaks) = (shards(mend.loose_count()), mend.leaks().size.with_noun("leak is", "leaks are"))
+  "{loose} to go. {leaks} left before the water can climb past {water_height(mend)}."
+}
+
+fn shards(count: Int) -> Text { count.with_noun("shard", "shards") }
+
+fn water_height(mend: Mend) -> Text {
+  "{(mend.shape.ring_at(mend.water_row()).height / 10.0).to_fixed(1)} cm"
 }
 
 fn feel_of(game: Play, trial: Trial) -> Text {

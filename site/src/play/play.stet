@@ -30,7 +30,8 @@ pub type Place = carried(Point) | laid(Spot)
 pub data Hand { shard: Int, place: Place }
 
 // `scattered` has the shards in the order that they lie on the ground, and `facing` is the column
-// of the pot that's toward the viewer.
+// of the pot that's toward the viewer. `has_just_seated` lasts until the player takes another shard
+// or pours again.
 pub type Play {
   pub readonly pot: Pot,
   pub readonly seed: Int,
@@ -41,6 +42,7 @@ pub type Play {
   pub readonly facing: F64 = 0.0,
   pub readonly hand: Hand? = none,
   pub readonly pouring: Pouring = :idle,
+  pub readonly has_just_seated: Bool = false,
 }
 
 pub fn Play.new(pot: Pot, seed: Int) -> Play {
@@ -74,6 +76,7 @@ pub fn Play.is_begun(self) -> Bool { @mend.loose_count() < @pot.loose_shards }
 pub fn Play.pick_up(edit self, shard: Int) {
   if not @mend.is_loose(shard) { return }
   @hand = Hand { shard, place: :laid(Spot { row: F64(rows / 2), column: 0.0 }) }
+  @has_just_seated = false
 }
 
 pub fn Play.pick_next(edit self) {
@@ -137,14 +140,16 @@ pub fn Play.trial(self) -> Trial? {
 // Returns whether the shard in the hand seated.
 pub fn Play.press(edit self) -> Bool {
   tried = @trial() else return false
-  is_seated = @mend.press(tried.shard, tried.at)
-  if is_seated { @hand = none }
-  is_seated
+  if not @mend.press(tried.shard, tried.at) { return false }
+  @hand = none
+  @has_just_seated = true
+  true
 }
 
 // The pot turns to show where it will leak, unless that would move it from under a shard.
 pub fn Play.start_pouring(edit self) {
   @pouring = :filling
+  @has_just_seated = false
   if @hand is none and @mend.lowest_hole() is some(hole) {
     @facing = F64(hole.column) - column_step
   }
