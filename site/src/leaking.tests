@@ -1,5 +1,6 @@
-import test_tabs { css }
+import test_tabs { css, wait }
 import ./player { Player }
+import ./render/space { Point }
 
 with test_tabs
 
@@ -56,4 +57,37 @@ test "the height and the shards needed are the same after a reload" {
   expect_runs_out(ama, "10.8 cm", "4.3", "4 shards")
   ama.tab.reload()
   expect_runs_out(ama, "10.8 cm", "4.3", "4 shards")
+}
+
+fn pour_and_face(edit ama: Player, column: F64) {
+  ama.pour(watching: 1500ms)
+  ama.turn_to(column)
+  wait(750ms)
+}
+
+// Looks along a short line under the foot of the water pot.
+fn has_stream_near(edit ama: Player, column: F64) -> Bool {
+  pour_and_face(edit ama, column)
+  below = ama.front_of(13.0).y + 30.0 * ama.stage().scale
+  points = List.filled_by(11, i => Point { x: ama.stage().base.x + F64(2 * i - 10), y: below })
+  points.any(point => ama.sees_water_at(point))
+}
+
+test "each of the water pot's two leaks has a stream until it's mended" {
+  set_time_limit(120s)
+  var ama = Player()
+  expect has_stream_near(edit ama, 59.5)
+  expect has_stream_near(edit ama, 95.0)
+  ama.seat_lowest()
+  expect not has_stream_near(edit ama, 59.5)
+  expect has_stream_near(edit ama, 95.0)
+}
+
+test "a stream from the shoulder runs down the outside of the pot" {
+  set_time_limit(120s)
+  var ama = Player()
+  ama.resume(:wisdom, 22)
+  pour_and_face(edit ama, 84.5)
+  wait(2500ms)
+  for row in 14..40 by 2 { expect ama.sees_water_at(ama.front_of(F64(row))) }
 }

@@ -1,8 +1,10 @@
 // Steps that the page tests share. They find things on the canvas by breaking a twin of its pot.
+import json
 import test_tabs { BrowserTab, TestColor, css, open_blank_tab, wait }
 import ./play/aim { point_of }
 import ./play/layout { Layout }
 import ./play/play { Play }
+import ./play/shelf { Shelf }
 import ./render/space { Point }
 import ./render/surface { Spot }
 import ./rules/pots { Pot }
@@ -24,6 +26,17 @@ pub fn Player.choose(edit self, pot: Pot) {
   wait(3s)
 }
 
+// Comes back to a dry pot that has its lowest shards in, which is quicker than seating them.
+pub fn Player.resume(edit self, pot: Pot, seated: Int) {
+  @twin = Play(pot, 1)
+  for _ in 0..seated { @twin.replay([@lowest_shard()], 0) }
+  var kept = Shelf()
+  kept.keep(@twin)
+  @tab.store(:local, "shelf", json.encode(kept))
+  @tab.reload()
+  wait(1s)
+}
+
 pub fn Player.stage(self) -> Layout {
   box = @tab.bounding_box(css("#stage"))
   Layout(box.width, box.height, @twin.mend.shape, @twin.pot.loose_shards)
@@ -33,6 +46,11 @@ pub fn Player.advice(self) -> Text { @tab.texts(css(".advice"))[0] }
 
 pub fn Player.color_at(self, point: Point) -> TestColor {
   @tab.color_at(css("#stage"), point.x, point.y)
+}
+
+pub fn Player.sees_water_at(self, point: Point) -> Bool {
+  color = @color_at(point)
+  color.a > 200 and color.b > color.r + 30 and color.b > color.g
 }
 
 pub fn Player.bed_of(self, shard: Int) -> Point {
@@ -63,9 +81,11 @@ pub fn Player.drag(self, from: Point, to: Point) {
   @tab.pointer_up()
 }
 
-// Drags across the sky until a shard's hole is in front.
-pub fn Player.face(edit self, shard: Int) {
-  turn = (@twin.facing - @twin.models[shard].middle.column).floor_mod(120.0)
+pub fn Player.face(edit self, shard: Int) { @turn_to(@twin.models[shard].middle.column) }
+
+// Drags across the sky until a column is in front.
+pub fn Player.turn_to(edit self, column: F64) {
+  turn = (@twin.facing - column).floor_mod(120.0)
   pixels = (3.0 * turn).to_radians() * @twin.mend.shape.widest_radius() * @stage().scale
   strokes = (pixels / (@stage().width - 10.0)).ceil().to_int_clamped()
   for _ in 0..strokes {
@@ -90,8 +110,8 @@ pub fn Player.seat(edit self, shard: Int) {
   expect @twin.press()
 }
 
-pub fn Player.pour(edit self) {
+pub fn Player.pour(edit self, watching: Duration = 9s) {
   @tab.click("Pour water")
   @twin.start_pouring()
-  wait(9s)
+  wait(watching)
 }
