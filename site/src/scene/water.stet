@@ -63,8 +63,17 @@ pub fn draw_water(edit picture: Picture, camera: Camera, game: Play, flow: F64) 
       pool(spill_at(level, leak, 1.0), 14.0 * seconds.sqrt(), flow),
       still_water,
     )
-    draw_mesh(edit picture, camera, jet(flow, along => spill_at(level, leak, along)), running_water)
   }
+
+  for stream in streams(game, flow) { draw_mesh(edit picture, camera, stream, running_water) }
+}
+
+// All the water that's leaving the wall.
+fn streams(game: Play, flow: F64) -> List<Mesh> {
+  if game.pouring is not :spilling(_) { return [] }
+  hole = game.mend.lowest_hole() else return []
+  leak = Spot { row: game.mend.water_row(), column: F64(hole.column) + 0.5 }
+  [jet(flow, along => spill_at(game.mend.shape.ring_at(leak.row), leak, along))]
 }
 
 // Water leaves the inside of the wall, and falls in an arc to the ground.
