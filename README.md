@@ -42,7 +42,8 @@ any break. The proofs are about calls that return, and don't rule out a panic.
    pointer and the keys can bring it there is only tested.
 5. **The pot holds more water just when all of its leaks are in.** No other shards will do instead,
    each leak will seat without waiting for another shard, and none is counted twice. That the page
-   gives this count is only tested.
+   gives this count is only tested. So is the drawing of the streams, which leave the wall at the
+   bottom of each leak and never pass through mended clay.
 
 The drawing, the advice, the figures, the controls and saving are only tested. The page tests mend a
 whole pot by dragging, and read back pixels and numbers. A save is replayed through the rules, so a
@@ -58,6 +59,8 @@ forged one can't break them. No test checks how the sounds sound, or how the sce
 - A shard slides by itself over the last two rows or four columns, and spins in twelfths of a turn.
 - When a shard seats, the page says so, with the shards that are left and any leaks that hold the
   water back. That stays until you take another shard or pour again, or the pot is full.
+- Each leak has one stream, even if its place dips as low in two spots. A stream that meets a wider
+  part of the pot runs down the outside of it.
 - A seated shard stays seated, and water stays in the pot.
 - If two tabs mend the same break, the work of both is kept, and shows after a reload. If they have
   different breaks of one pot, the last to save is kept.

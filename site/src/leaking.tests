@@ -65,12 +65,17 @@ fn pour_and_face(edit ama: Player, column: F64) {
   wait(750ms)
 }
 
-// Looks along a short line under the foot of the water pot.
+// A stream is a few pixels wide, so this looks along a short line across the front of the pot.
+fn stream_crosses(ama: Player, y: F64) -> Bool {
+  middle = ama.stage().base.x
+  offsets = [0.0, -2.0, 2.0, -4.0, 4.0, -6.0, 6.0, -8.0, 8.0, -10.0, 10.0]
+  offsets.any(offset => ama.sees_water_at(Point { x: middle + offset, y }))
+}
+
+// Looks under the foot of the water pot.
 fn has_stream_near(edit ama: Player, column: F64) -> Bool {
   pour_and_face(edit ama, column)
-  below = ama.front_of(13.0).y + 30.0 * ama.stage().scale
-  points = List.filled_by(11, i => Point { x: ama.stage().base.x + F64(2 * i - 10), y: below })
-  points.any(point => ama.sees_water_at(point))
+  stream_crosses(ama, ama.front_of(13.0).y + 30.0 * ama.stage().scale)
 }
 
 test "each of the water pot's two leaks has a stream until it's mended" {
@@ -89,5 +94,5 @@ test "a stream from the shoulder runs down the outside of the pot" {
   ama.resume(:wisdom, 22)
   pour_and_face(edit ama, 84.5)
   wait(2500ms)
-  for row in 14..40 by 2 { expect ama.sees_water_at(ama.front_of(F64(row))) }
+  for row in 14..40 by 2 { expect stream_crosses(ama, ama.front_of(F64(row)).y) }
 }

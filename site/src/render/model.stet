@@ -6,6 +6,9 @@ import ./mesh { Mesh, Vertex }
 import ./space { Vector }
 import ./surface { Knot, Spot, Surface, angle_of, column_at, ends_of, vertex_on }
 
+// A short stretch of a shard's lowest edge, where water runs out if the shard is a leak.
+pub data Sill { left: Spot, right: Spot }
+
 // A shard is held by its `middle`, which is at `pivot` in the whole pot, and none of it is further
 // than `reach` from there. `seams` has the silk that joins it to each neighbor.
 pub data Model {
@@ -13,6 +16,7 @@ pub data Model {
   pivot: Vector,
   lean: F64,
   reach: F64,
+  sill: Sill,
   outside: Mesh,
   inside: Mesh,
   edges: Mesh,
@@ -54,6 +58,7 @@ fn build_model(shape: Shape, fracture: Fracture, smoothed: Surface, shard: Int) 
     pivot,
     lean: shape.ring_at(middle.row).lean,
     reach,
+    sill: sill_of(smoothed, patches),
     outside,
     inside,
     edges,
@@ -68,6 +73,13 @@ fn middle_of(patches: [Patch]) -> Spot {
     row: (patches.sum(patch => F64(patch.row) + 0.5) / F64(patches.size)).round(),
     column: column_at(angles.sum(it => it.sin()).atan2(angles.sum(it => it.cos()))).round(),
   }
+}
+
+fn sill_of(smoothed: Surface, patches: [Patch]) -> Sill {
+  lowest = patches.map(patch => patch.row).min()
+  bottom = patches.filter(patch => patch.row == lowest)
+  (left, right) = ends_of(bottom[bottom.size / 2], :below)
+  Sill { left: smoothed.spot_of(left), right: smoothed.spot_of(right) }
 }
 
 fn faces(shape: Shape, smoothed: Surface, patches: [Patch]) -> (Mesh, Mesh) {

@@ -84,9 +84,13 @@ pub fn Ring.raised(self, lift: F64) -> Ring {
 
 pub fn Shape.height(self) -> F64 { @rings[rows].height }
 
-pub fn Shape.widest_radius(self) -> F64 {
-  var widest = 0.0
-  for ring in @rings { widest = max(widest, ring.radius) }
+pub fn Shape.widest_radius(self) -> F64 { @widest_between(0.0, F64(rows)) }
+
+pub fn Shape.widest_between(self, low_row: F64, high_row: F64) -> F64 {
+  var widest = max(@ring_at(low_row).radius, @ring_at(high_row).radius)
+  for row, ring in @rings {
+    if low_row < F64(row) < high_row { widest = max(widest, ring.radius) }
+  }
 
   widest
 }

@@ -10,17 +10,25 @@ fn middles_of(mesh: Mesh) -> List<Vector> {
   })
 }
 
-// The nearest spot on the outside of the pot, and how far out from it the point is.
+// Of 61 rows that are `step` apart, finds the one for which `miss` is least.
+fn best_row(middle: F64, step: F64, miss: fn(F64) -> F64) -> F64 {
+  tried = List.filled_by(61, i => middle + step * F64(i - 30))
+  tried.min_by(row => (1e6 * miss(row)).to_int_clamped()) else panic("no rows")
+}
+
+// The spot on the outside of the pot that a point is straight in or out from, as a broken face
+// runs, and how far out it is.
 fn over_wall(shape: Shape, point: Vector) -> (Spot, F64) {
   radius = point.x.hypot(point.z)
-  var row = F64(rows) / 2.0, least = F64.max_value()
-  for step in [1.0, 0.02] {
-    for tried in List.filled_by(rows + 1, i => row + step * F64(i - rows / 2)) {
-      ring = shape.ring_at(tried)
-      distance = (radius - ring.radius).hypot(point.y - ring.height)
-      if distance < least { (row, least) = (tried, distance) }
-    }
-  }
+  nearest = best_row(30.0, 1.0, tried => {
+    ring = shape.ring_at(tried)
+    (radius - ring.radius).hypot(point.y - ring.height)
+  })
+
+  row = best_row(nearest, 0.02, tried => {
+    ring = shape.ring_at(tried)
+    ((radius - ring.radius) * ring.lean.sin() - (point.y - ring.height) * ring.lean.cos()).abs()
+  })
 
   spot = Spot { row, column: column_at(point.x.atan2(point.z).floor_mod(tau)) }
   wall = vertex_on(shape.ring_at(row), spot)
@@ -50,7 +58,9 @@ fn way_out(game: Play, stream: Mesh) -> Int? {
 
 test "water leaves the wall at the bottom of each leak and nowhere else, and falls to the ground" {
   set_time_limit(120s)
-  for game in leaky_stages(each(Pot.all), each(0..6)) {
+
+  // Seed 44 puts a sloping sill in the double gourd's waist.
+  for game in leaky_stages(each(Pot.all), each(0, 1, 2, 3, 4, 5, 44)) {
     flowing = streams(game, game.mend.water_row() / 7.0)
     expect flowing.map(stream => way_out(game, stream)) == game.mend.leaks().map(it => some(it))
     expect flowing.all(stream => stream.vertices.any(vertex => vertex.position.y == 0.0))
