@@ -1,0 +1,44 @@
+import test_tabs { BoundingBox, css, wait }
+import ./play/proverbs { proverbs_in }
+import ./player { Player }
+
+with test_tabs
+
+const notice = ".toast"
+
+fn is_within(box: BoundingBox, outer: BoundingBox) -> Bool {
+  outer.x <= box.x
+    and box.x + box.width <= outer.x + outer.width
+    and outer.y <= box.y
+    and box.y + box.height <= outer.y + outer.height
+}
+
+fn window_of(width: Int, height: Int) -> BoundingBox {
+  BoundingBox { x: 0.0, y: 0.0, width: F64(width), height: F64(height) }
+}
+
+test "a whole pot fills in plain view, and each proverb shows for long enough to read" {
+  set_time_limit(300s)
+  (width, height) = each((360, 740), (1280, 800))
+  var ama = Player(width: width, height: height)
+  ama.resume(:water, 9)
+  ama.seat_lowest()
+  ama.pour(watching: 0s)
+
+  var each_second = List<Text>()
+  for _ in 0..22 {
+    wait(1s)
+    each_second.append(ama.tab.texts(css(notice)))
+    stage = ama.tab.bounding_box(css("#stage"))
+    expect is_within(stage, window_of(width, height))
+    if not ama.tab.is_visible(css(notice)) { continue }
+    for box in ama.tab.bounding_boxes(css(notice)) {
+      expect is_within(box, window_of(width, height))
+      expect not box.overlaps(stage) and not box.overlaps(ama.tab.bounding_box(css(".proverbs")))
+    }
+  }
+
+  for proverb in proverbs_in(:water) {
+    expect each_second.count(shown => shown.contains(proverb.words)) >= 6
+  }
+}
