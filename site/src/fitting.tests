@@ -42,3 +42,23 @@ test "a whole pot fills in plain view, and each proverb shows for long enough to
     expect each_second.count(shown => shown.contains(proverb.words)) >= 6
   }
 }
+
+// Phones both ways up, tablets and desktops, and each side of the style sheet's thresholds.
+const windows = [
+  (320, 568), (360, 640), (360, 740), (430, 932), (568, 320), (667, 375), (800, 380), (932, 430),
+  (700, 545), (705, 545), (864, 545), (865, 545), (1280, 544), (768, 1024), (1280, 800),
+  (1920, 1080),
+]
+
+test "in any window, nothing lies over the stage, a button or any text while a proverb shows" {
+  set_time_limit(180s)
+  var ama = Player()
+  ama.resume(:wine, 13)
+  ama.pour(watching: 4s)
+  for (width, height) in windows {
+    ama.tab.resize(width, height)
+    boxes = ama.tab.bounding_boxes(css("#stage, #section, button, h1, h2, li, p, small"))
+    for i, box in boxes { expect boxes[..i].filter(other => other.overlaps(box)) == [] }
+    expect ama.tab.is_visible(css(notice))
+  }
+}
