@@ -61,6 +61,8 @@ forged one can't break them. No test checks how the sounds sound, or how the sce
   water back. That stays until you take another shard or pour again, or the pot is full.
 - Each leak has one stream, even if its place dips as low in two spots. A stream that meets a wider
   part of the pot runs down the outside of it.
+- A regained proverb shows for six seconds, on a line of its own under the stage. If several come
+  together they take turns, even if you go on to another pot. The list keeps them all.
 - A seated shard stays seated, and water stays in the pot.
 - If two tabs mend the same break, the work of both is kept, and shows after a reload. If they have
   different breaks of one pot, the last to save is kept.
@@ -75,5 +77,6 @@ forged one can't break them. No test checks how the sounds sound, or how the sce
 | scene/ | What's drawn on the 2D canvases |
 | views/, game.stet | The markup, and the page's state |
 
-The page uses Stet's look, icons, dialog, toasts, tooltips, shortcuts and gestures. It leaves out
-zoomable, since a drag here turns the pot.
+The page uses Stet's look, icons, dialog, tooltips, shortcuts and gestures. It leaves out zoomable,
+since a drag here turns the pot, and toasts, since they float over the page and a phone has no spare
+corner for them.

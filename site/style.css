@@ -17,10 +17,12 @@
 body { background: var(--night); }
 
 .game {
+  --recital-height: 1.6rem;
   display: grid;
   grid-template:
     "header header" auto
-    "stage aside" minmax(20rem, 1fr)
+    "stage aside" minmax(17rem, 1fr)
+    "recital aside" var(--recital-height)
     "controls aside" auto
     / minmax(0, 1fr) 18.5rem;
   height: 100dvh;
@@ -45,7 +47,18 @@ h1 { margin: 0 auto 0 0; font-size: 1.6rem; white-space: nowrap; }
 #stage { cursor: grab; touch-action: none; user-select: none; }
 #stage:active { cursor: grabbing; }
 
-.controls { grid-area: controls; padding: 0.5rem 1rem 0.8rem; }
+/* A proverb has a row to itself, so it covers nothing, and nothing moves when it comes or goes. */
+.recital { grid-area: recital; display: grid; place-content: end center; padding-inline: 0.4rem; }
+
+.recital p {
+  margin: 0;
+  color: var(--gold);
+  font: italic 1.15rem/1.1 var(--font-heading);
+  text-align: center;
+  text-wrap: balance;
+}
+
+.controls { grid-area: controls; padding: 0.1rem 1rem 0.8rem; }
 
 /* The advice has a fixed height, so that a longer sentence can't resize the stage during a drag. */
 .advice {
@@ -118,8 +131,6 @@ dialog.help { width: 42rem; }
 .help ol { display: grid; gap: 0.8rem; align-content: start; margin: 0; padding-left: 1.2rem; }
 .help strong { color: var(--gold); }
 
-.toast { border-color: var(--gold); background: var(--night); color: var(--cream); font: italic 1.1rem var(--font-heading); }
-
 @media (max-height: 46rem) {
   .inspector { min-height: 16.2rem; }
   .clues { gap: 0.5rem; }
@@ -128,12 +139,11 @@ dialog.help { width: 42rem; }
 }
 
 @media (max-width: 54rem) {
-  .toasts { --toasts-inset: 0.5rem 0.5rem auto auto; }
-
   .game {
     grid-template:
       "header" auto
-      "stage" max(19rem, 100svh - 17.5rem)
+      "stage" max(17rem, 100svh - 17.1rem - var(--recital-height))
+      "recital" var(--recital-height)
       "controls" auto
       "aside" auto
       / minmax(0, 1fr);
@@ -141,11 +151,12 @@ dialog.help { width: 42rem; }
   }
 
   .controls { padding-inline: 0.4rem; }
-  .advice { font-size: 1rem; }
+  .advice, .recital p { font-size: 1rem; }
   aside { display: grid; grid-template-columns: repeat(auto-fit, minmax(18rem, 1fr)); }
 }
 
 @media (max-width: 44rem) {
+  .game { --recital-height: 2.3rem; }
   .game > header { flex-wrap: wrap; gap: 0.2rem 0; padding: 0.3rem 0.6rem 0.6rem; }
   .game > header .segmented { order: 1; width: 100%; }
   .segmented button { flex: 1; }

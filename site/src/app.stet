@@ -1,6 +1,5 @@
 import widgets/dialog
 import widgets/shortcuts
-import widgets/toasts
 import widgets/tooltips
 import ./game
 import ./views/controls { Controls }
@@ -22,13 +21,15 @@ view Page() {
   >
     <Header/>
     <Stage key="{game.pot.name} {game.current.seed}"/>
+    <div class="recital" role="status">
+      if game.recited is some(words) { <p>"“{words}”"</p> }
+    </div>
     <Controls/>
     <aside>
       <Inspector/>
       <Progress/>
     </aside>
     <dialog.ConfirmDialog/>
-    <toasts.ToastList/>
     <tooltips.Tooltips/>
   </main>
 }

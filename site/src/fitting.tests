@@ -4,7 +4,7 @@ import ./player { Player }
 
 with test_tabs
 
-const notice = ".toast"
+const notice = ".recital p"
 
 fn is_within(box: BoundingBox, outer: BoundingBox) -> Bool {
   outer.x <= box.x

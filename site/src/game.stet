@@ -1,6 +1,5 @@
 // The page's state, and what the player can do to it.
 import storage
-import widgets/toasts
 import ./play/grip { Grip, take_hold }
 import ./play/layout { Layout }
 import ./play/play { Play, column_step, row_step }
@@ -12,9 +11,14 @@ import ./rules/grid { rows }
 import ./rules/pots { Pot }
 import ./sound
 
+const reading_time = 6s
+
 live saved = storage.slot("shelf", Shelf())
 
 pub var current = @saved.value.resume(@saved.value.chosen)
+
+// The proverb that's being shown under the stage.
+pub var recited: Text? = none
 
 pub live pot = @current.pot
 pub live materials = Frozen.of(Materials(@pot))
@@ -127,6 +131,15 @@ pub fn pass_time(seconds: F64) {
 fn announce_rise(from: F64, to: F64) {
   if to.floor() > from.floor() { sound.bubble(to / F64(rows)) }
   for proverb in proverbs_in(@pot) {
-    if from < F64(proverb.row) <= to { toasts.show("“{proverb.words}”", duration: 8s) }
+    if from < F64(proverb.row) <= to { recite(proverb.words) }
   }
+}
+
+// The water can pass all three proverbs in a few seconds, so they take turns.
+action recite(words: Text) {
+  queue if running
+
+  @recited = words
+  await sleep(reading_time)
+  @recited = none
 }

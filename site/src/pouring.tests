@@ -23,8 +23,9 @@ test "the water is drawn at the lowest hole, and the figures say the same" {
 
   // Pouring again changes nothing, and doesn't repeat the proverb's notice.
   for notices in [1, 0] {
-    ama.pour()
-    expect ama.tab.count(css(".toast"), showing: "who fetches the water") == notices
+    ama.pour(watching: 5s)
+    expect ama.tab.count(css(".recital p"), showing: "who fetches the water") == notices
+    wait(4s)
     expect ama.advice().starts_with("The water runs out 7.3 cm up.")
     expect ama.tab.texts(css(".liters")) == ["1.4 of 13.4 liters"]
     expect is_wet(ama, 19.2) and not is_wet(ama, 20.8)
