@@ -1,6 +1,10 @@
 import test_tabs { BoundingBox, css, wait }
+import ./game { Move }
+import ./play/pose { resting_pose }
 import ./play/proverbs { proverbs_in }
 import ./player { Player }
+import ./render/model { Model }
+import ./render/space { Camera, Rotation }
 
 with test_tabs
 
@@ -61,4 +65,42 @@ test "in any window, nothing lies over the stage, a button or any text while a p
     for i, box in boxes { expect boxes[..i].filter(other => other.overlaps(box)) == [] }
     expect ama.tab.is_visible(css(notice))
   }
+}
+
+fn is_on_stage(solid: Model, camera: Camera, stage: BoundingBox) -> Bool {
+  solid.outside.vertices.all(vertex => {
+    seen = camera.project(vertex.position)
+    0.0 <= seen.x <= stage.width and 0.0 <= seen.y <= stage.height
+  })
+}
+
+fn expect_playable_in(window: BoundingBox, ama: Player) {
+  for target in [css("#stage"), css(".advice")] + Move.all.map(move => "{move.label}") {
+    expect is_within(ama.tab.bounding_box(target), window)
+  }
+
+  (canvas, stage) = (ama.tab.bounding_box(css("#stage")), ama.stage())
+  for shard, solid in ama.twin.models.value {
+    expect is_on_stage(solid, stage.camera(ama.twin.facing), canvas)
+    if ama.twin.mend.is_loose(shard) {
+      lying = resting_pose(ama.twin, stage, shard).camera(solid, Rotation {})
+      expect is_on_stage(solid, lying, canvas)
+    }
+  }
+}
+
+test "on a phone held sideways, the pot, its shards, the advice and the moves are all in view" {
+  set_time_limit(120s)
+  var ama = Player(width: 800, height: 380)
+  ama.choose(:wisdom)
+  ama.tab.finger_down(css("#stage"), ama.bed_of(1).x, ama.bed_of(1).y)
+  ama.tab.finger_up()
+  wait(1s)
+  expect ama.advice().starts_with("It rocks.")
+  expect_playable_in(window_of(800, 380), ama)
+  for shard in 2..=24 { expect ama.color_at(ama.bed_of(shard)).a == 255 }
+
+  ama.tab.click("Put down")
+  ama.seat_lowest()
+  expect ama.advice().ends_with(" 23 shards to go.")
 }
