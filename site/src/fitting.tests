@@ -104,3 +104,31 @@ test "on a phone held sideways, the pot, its shards, the advice and the moves ar
   ama.seat_lowest()
   expect ama.advice().ends_with(" 23 shards to go.")
 }
+
+// The first visit has the longest advice, and the palm-wine jar has the longest proverb.
+test "in any window, the game can be played and read without scrolling" {
+  set_time_limit(300s)
+  var ama = Player()
+  has_poured = each(false, true)
+  if has_poured {
+    ama.resume(:wine, 13)
+    ama.pour(watching: 4s)
+  } else {
+    ama.choose(:wisdom)
+  }
+
+  for (width, height) in windows {
+    ama.tab.resize(width, height)
+    expect_playable_in(window_of(width, height), ama)
+    expect not ama.tab.overflows_horizontally(css("html"))
+    expect is_within(
+      ama.tab.bounding_box(css(".advice span")),
+      ama.tab.bounding_box(css(".advice")),
+    )
+    if has_poured {
+      row = ama.tab.bounding_box(css(".recital"))
+      expect is_within(row, window_of(width, height))
+      expect is_within(ama.tab.bounding_box(css(notice)), row)
+    }
+  }
+}

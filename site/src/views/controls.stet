@@ -12,7 +12,7 @@ pub view Controls() {
       class.rocks={@fit == some(:rocks)}
       class.seats={@fit == some(:seats)}
     >
-      {advice_for(game.current)}
+      <span>{advice_for(game.current)}</span>
     </p>
     <div class="moves">
       <Group title="Shard">
