@@ -22,7 +22,8 @@ It's written in Stet, whose pages are experimental. It has only been tried in Ch
   hole. The page says how many there are, and the water can't climb until they're all in.
 
 Every move has a button and a key, which the help lists. "Ask Anansi" hands you the shard for the
-lowest hole. The browser keeps each pot's seated shards and water.
+lowest hole. The browser keeps each pot's seated shards and water. On a phone held sideways the
+controls are beside the pot, and the close-up is a scroll away.
 
 ## The rules, and what's proved
 
@@ -47,7 +48,9 @@ any break. The proofs are about calls that return, and don't rule out a panic.
 
 The drawing, the advice, the figures, the controls and saving are only tested. The page tests mend a
 whole pot by dragging, and read back pixels and numbers. A save is replayed through the rules, so a
-forged one can't break them. No test checks how the sounds sound, or how the scenery looks.
+forged one can't break them. In 16 windows, from 320 by 568 and 568 by 320 up, tests check that the
+stage, the advice, a proverb and every move's button are in view, and that nothing overlaps. No test
+checks how the sounds sound, or how the scenery looks.
 
 ## Choices that the brief left open
 

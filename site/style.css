@@ -165,3 +165,37 @@ dialog.help { width: 42rem; }
   .moves button { min-width: 2.3rem; }
   .moves .icon { width: 2.3rem; }
 }
+
+@media (max-width: 22rem) {
+  .advice { height: 3.6em; }
+  .moves { gap: 0.4rem; }
+  .moves .icon { width: 2.1rem; min-width: 0; }
+}
+
+/* A phone that's held sideways has no room under the stage, so the controls go beside it. */
+@media (max-height: 34rem) and (min-width: 34rem) {
+  .game {
+    grid-template:
+      "header header" 2.8rem
+      "stage controls" max(12rem, 100svh - 3rem - var(--recital-height))
+      "recital controls" var(--recital-height)
+      ". controls" minmax(0.2rem, auto)
+      "aside aside" auto
+      / minmax(0, 1fr) 18rem;
+    height: auto;
+  }
+
+  .game > header { flex-wrap: nowrap; gap: 0; padding: 0 0.6rem 4px; }
+  .game > header .segmented { order: 0; width: auto; }
+  .segmented button { flex: none; }
+  h1 { font-size: clamp(1rem, 3vw, 1.4rem); }
+
+  .controls { display: grid; align-content: space-evenly; padding: 0 0.4rem; }
+  .advice, .recital p { font-size: 1rem; }
+  .advice { height: 3.6em; }
+  .moves { gap: 0.5rem 1.5rem; }
+  .moves .icon { width: 3.2rem; }
+  .deeds { flex-wrap: wrap; justify-content: center; }
+  .deeds button { padding-inline: 0.45rem; }
+  aside { display: grid; grid-template-columns: repeat(auto-fit, minmax(18rem, 1fr)); }
+}
