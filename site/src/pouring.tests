@@ -1,14 +1,19 @@
 import test_tabs { css, wait }
 import ./play/aim { point_of }
 import ./player { Player }
+import ./render/space { Point }
 import ./render/surface { Spot }
 
 with test_tabs
 
+fn is_blue(ama: Player, point: Point) -> Bool {
+  color = ama.color_at(point)
+  color.a == 255 and color.b > color.r + 15
+}
+
 // Looks at the wall a little to the left of the stream and the leak.
 fn is_wet(ama: Player, row: F64) -> Bool {
-  color = ama.color_at(point_of(ama.stage(), ama.twin.mend.shape, Spot { row, column: -4.0 }))
-  color.a == 255 and color.b > color.r + 15
+  is_blue(ama, point_of(ama.stage(), ama.twin.mend.shape, Spot { row, column: -4.0 }))
 }
 
 // The heights and the volumes here were worked out separately, from the pot's outline.
@@ -32,6 +37,20 @@ test "the water is drawn at the lowest hole, and the figures say the same" {
     expect ama.tab.texts(css(".regained"))
       == ["It is the one who fetches the water who breaks the pot."]
   }
+}
+
+test "the pool shows through the ghost, and ends where the far wall is as high as the lowest hole" {
+  set_time_limit(120s)
+  var ama = Player()
+  ama.resume(:water, 5)
+  expect ama.twin.mend.lowest_hole()?.row == 20
+  ama.pour()
+
+  // This part of the far wall is seen through the leak's place, and is three pixels thick from
+  // here.
+  edge = point_of(ama.stage(), ama.twin.mend.shape, Spot { row: 20.0, column: 54.0 })
+  expect is_blue(ama, Point { ..edge, y: edge.y + 5.0 })
+  expect not is_blue(ama, edge)
 }
 
 test "water can be poured with a shard on the ghost, which isn't moved from its place" {
