@@ -44,6 +44,15 @@ pub type Play {
   pub readonly pouring: Pouring = :idle,
   pub readonly has_just_seated: Bool = false,
 }
+  // No move unseats a shard, lowers the water or changes the pot.
+  claim every method {
+    @mend.goes_on_from(old @mend) and @pot == old @pot and @seed == old @seed
+  }
+  // Only a press seats a shard, and only pouring adds water.
+  claim every method except [press, replay] { @mend.seated == old @mend.seated }
+  claim every method except [pour_for, replay] { @mend.water == old @mend.water }
+  // A shard is never both in the hand and on the pot.
+  claim if @hand is some(hand) { @mend.is_loose(hand.shard) }
 
 pub fn Play.new(pot: Pot, seed: Int) -> Play {
   shape = pot.shape()
@@ -61,13 +70,40 @@ pub fn Play.new(pot: Pot, seed: Int) -> Play {
   }
 }
 
-// A shard may need a later one for its neighbor, so they're all tried once for each.
 pub fn Play.replay(edit self, seated: [Int], water: Int) {
-  for _ in @scattered {
-    for shard in seated { _ = @mend.press(shard, home) }
+  // It adds nothing that wasn't asked for.
+  claim every shard in 0..@mend.seated.size {
+    @mend.seated[shard] == (old @mend).seated[shard] or seated.has(shard)
   }
 
+  claim @mend.water <= old @mend.water + max(water, 0)
+
+  @hand = none
+  press_all(edit @mend, seated)
   @mend.pour(water.clamp(0, rows * steps_per_row))
+}
+
+// A shard may need a later one for its neighbor, so they're all tried once for each.
+fn press_all(edit mend: Mend, shards: [Int]) {
+  claim has_only_seated(old mend, mend, shards)
+
+  for _ in 1..mend.seated.size {
+    invariant has_only_seated(old mend, mend, shards)
+
+    for shard in shards {
+      invariant has_only_seated(old mend, mend, shards)
+
+      _ = mend.press(shard, home)
+    }
+  }
+}
+
+spec fn has_only_seated(before: Mend, after: Mend, shards: [Int]) -> Bool {
+  after.goes_on_from(before)
+    and after.water == before.water
+    and every shard in 0..after.seated.size {
+      after.seated[shard] == before.seated[shard] or shards.has(shard)
+    }
 }
 
 pub fn Play.is_begun(self) -> Bool { @mend.loose_count() < @pot.loose_shards }

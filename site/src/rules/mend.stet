@@ -23,6 +23,21 @@ pub type Mend {
   claim every patch: Patch {
     @seated[@fracture.owner(patch)] or @water <= patch.row * steps_per_row
   }
+  claim every method { @goes_on_from(old self) }
+
+// It's the same break of the same pot, a seated shard has stayed seated, and no water has left.
+pub spec fn Mend.goes_on_from(self, earlier: Mend) -> Bool {
+  identical(@shape, earlier.shape)
+    and identical(@fracture, earlier.fracture)
+    and @water >= earlier.water
+    and every shard in 0..earlier.seated.size { @seated[shard] or not earlier.seated[shard] }
+}
+
+// So what each move keeps is kept by any number of moves.
+pub proof fn going_on_adds_up(first: Mend, second: Mend, third: Mend) {
+  require second.goes_on_from(first) and third.goes_on_from(second)
+  claim third.goes_on_from(first)
+}
 
 pub fn Mend.new(take shape: Shape, take fracture: Fracture) -> Mend {
   claim every shard in 0..result.seated.size { result.seated[shard] == (shard == foot) }
@@ -149,8 +164,7 @@ pub proof fn can_always_go_on(mend: Mend) {
 
 // However a mend goes on, it holds more water just when all of its leaks have been seated.
 pub proof fn climbs_once_leaks_are_seated(mend: Mend, later: Mend) {
-  require mend.lowest_hole() is not none and identical(later.fracture, mend.fracture)
-  require every shard in 0..mend.seated.size { later.seated[shard] or not mend.seated[shard] }
+  require mend.lowest_hole() is not none and later.goes_on_from(mend)
   claim (later.holds() > mend.holds()) == mend.leaks().all(shard => later.seated[shard])
 
   hole = mend.lowest_hole() else return
