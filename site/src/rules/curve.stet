@@ -26,6 +26,8 @@ pub fn bend_at(shape: Shape, row: Int) -> Bend {
 
 // A shard's curve agrees if it's upright, and each patch lies on a row that bends just as it does.
 pub fn curve_agrees(shape: Shape, patches: [Patch], at: Placement) -> Bool {
+  claim result == (at.twist == 0 and (at.rise == 0 or patches.is_empty()))
+
   at.twist == 0 and patches.all(patch => bend_agrees(shape, patch.row, patch.row + at.rise))
 }
 

@@ -22,6 +22,12 @@ pub type Fracture { owners: List<Int>, pub readonly shards: List<List<Patch>> }
 // `proposed` names a shard for each patch. The foot keeps any patch that wasn't given to one.
 pub fn Fracture.new(proposed: [Int?], loose_shards: Size) -> Fracture {
   require proposed.size == patch_count
+  claim result.shards.size == loose_shards + 1
+  claim every patch: Patch {
+    if proposed[patch.index()] is some(shard) and patch.row > 0 and 0 <= shard <= loose_shards {
+      result.shards[shard].has(patch)
+    }
+  }
 
   patches = all_patches()
   owners = patches.map(patch => match proposed[patch.index()] {
@@ -40,4 +46,9 @@ fn patches_of(owners: [Int], shard: Int) -> List<Patch> {
   all_patches().filter(patch => owners[patch.index()] == shard)
 }
 
-pub fn Fracture.owner(self, patch: Patch) -> Int { @owners[patch.index()] }
+pub fn Fracture.owner(self, patch: Patch) -> Int {
+  claim 0 <= result < @shards.size
+  claim every shard in 0..@shards.size { @shards[shard].has(patch) == (shard == result) }
+
+  @owners[patch.index()]
+}

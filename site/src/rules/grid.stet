@@ -25,8 +25,23 @@ pub fn Patch.turned(self, turn: Column) -> Patch {
   Patch { row: @row, column: (@column + turn) % columns }
 }
 
+spec fn is_next_column(column: Column, next: Column) -> Bool {
+  next == column + 1 or (column == columns - 1 and next == 0)
+}
+
 // There's nothing above the rim, or below the middle of the base.
 pub fn Patch.beside(self, side: Side) -> Patch? {
+  claim (result is none)
+    == ((side == :below and @row == 0) or (side == :above and @row == rows - 1))
+  claim if result is some(next) {
+    match side {
+      :below => next.column == @column and next.row + 1 == @row
+      :above => next.column == @column and next.row == @row + 1
+      :right => next.row == @row and is_next_column(@column, next.column)
+      :left => next.row == @row and is_next_column(next.column, @column)
+    }
+  }
+
   match side {
     :below => Patch { row: try Row.of(@row - 1), column: @column }
     :above => Patch { row: try Row.of(@row + 1), column: @column }

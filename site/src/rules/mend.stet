@@ -41,6 +41,7 @@ pub proof fn going_on_adds_up(first: Mend, second: Mend, third: Mend) {
 
 pub fn Mend.new(take shape: Shape, take fracture: Fracture) -> Mend {
   claim every shard in 0..result.seated.size { result.seated[shard] == (shard == foot) }
+  claim result.water == 0 and identical(result.fracture.value, fracture)
 
   seated = List.filled_by(fracture.shards.size, shard => shard == foot)
   Mend { shape: Frozen.of(shape), fracture: Frozen.of(fracture), seated }
@@ -48,7 +49,11 @@ pub fn Mend.new(take shape: Shape, take fracture: Fracture) -> Mend {
 
 pub fn Mend.is_loose(self, shard: Int) -> Bool { 0 <= shard < @seated.size and not @seated[shard] }
 
-pub fn Mend.is_whole(self) -> Bool { not @seated.has(false) }
+pub fn Mend.is_whole(self) -> Bool {
+  claim result == every shard: Int { not @is_loose(shard) }
+
+  not @seated.has(false)
+}
 
 pub fn Mend.loose_count(self) -> Int { @seated.count(is_seated => not is_seated) }
 
@@ -88,6 +93,9 @@ pub fn Mend.fit(self, shard: Int, at: Placement) -> Fit {
 
   // It never takes another shard's place, and with a neighbor it's never refused its own.
   claim (result == :seats) == (at == home and @has_neighbor(own, 0))
+
+  // It rocks just where its curve is wrong.
+  claim (result == :rocks) == not curve_agrees(@shape, own, at)
 
   patches = @fracture.shards[shard]
   if not curve_agrees(@shape, patches, at) { return :rocks }
@@ -154,6 +162,16 @@ pub fn Mend.pour(edit self, steps: Size) {
   @water = min(@water + steps, @holds())
 }
 
+// No shard is left hanging in the air. This uses none of the helpers that `fit` does.
+pub proof fn seats_only_against_mended_clay(mend: Mend, shard: Int, at: Placement) {
+  require mend.is_loose(shard) and mend.fit(shard, at) == :seats
+  claim any patch in mend.fracture.shards[shard] {
+    any side: Side {
+      patch.beside(side) is some(next) and mend.seated[mend.fracture.owner(next)]
+    }
+  }
+}
+
 // A mend is never stuck, since the shard for its lowest hole will always seat there.
 pub proof fn can_always_go_on(mend: Mend) {
   claim if mend.lowest_hole() is some(hole) { mend.fit(mend.fracture.owner(hole), home) == :seats }
@@ -190,4 +208,11 @@ pub proof fn each_leak_will_seat(mend: Mend, shard: Int) {
 
 pub fn Mend.water_row(self) -> F64 { F64(@water) / F64(steps_per_row) }
 
-pub fn Mend.is_full(self) -> Bool { @water == rows * steps_per_row }
+pub fn Mend.is_full(self) -> Bool {
+  // The game is never won with a hole in the pot.
+  claim if result {
+    every patch: Patch { @covers(patch) }
+  }
+
+  @water == rows * steps_per_row
+}
