@@ -124,6 +124,8 @@ pub fn Play.pick_next(edit self) {
 // Hands over the shard for the lowest hole, and brings that hole to the front. The player still has
 // to find which way up it goes, and how high.
 pub fn Play.hint(edit self) {
+  claim if @mend.lowest_hole() is some(hole) { @hand?.shard == @mend.fracture.owner(hole) }
+
   hole = @mend.lowest_hole() else return
   shard = @mend.fracture.owner(hole)
   if @hand?.shard != shard { @pick_up(shard) }
@@ -155,6 +157,13 @@ pub fn Play.turn_pot(edit self, by_columns: F64) { @facing -= by_columns }
 pub data Trial { shard: Int, at: Placement, fit: Fit }
 
 pub fn Play.trial(self) -> Trial? {
+  claim (result is not none) == (@hand?.place is some(:laid(_)))
+  claim if result is some(tried) {
+    @hand?.shard == tried.shard
+      and tried.at.twist == @twists[tried.shard]
+      and tried.fit == @mend.fit(tried.shard, tried.at)
+  }
+
   Hand { shard, place: :laid(spot) } = try @hand else return none
   middle = @models[shard].middle
   rise = (spot.row - middle.row).round().to_int_clamped()
@@ -175,6 +184,12 @@ pub fn Play.trial(self) -> Trial? {
 
 // Returns whether the shard in the hand seated.
 pub fn Play.press(edit self) -> Bool {
+  // It seats just when the trial said that it would, and no other shard does.
+  claim result == ((old self).trial()?.fit == some(:seats))
+  claim every shard in 0..@mend.seated.size {
+    @mend.seated[shard] == ((old @mend).seated[shard] or (result and (old @hand)?.shard == shard))
+  }
+
   tried = @trial() else return false
   if not @mend.press(tried.shard, tried.at) { return false }
   @hand = none

@@ -156,6 +156,8 @@ fn Scene.draw_shards(edit self, pen: Pen, game: Play, camera: Camera) {
 }
 
 fn rocking_of(game: Play) -> Int {
+  claim if game.trial()?.fit == some(:rocks) { result >= 4 } else { result == 0 }
+
   trial = game.trial() else return 0
   rocking_degrees(game.mend.shape, game.mend.fracture.shards[trial.shard], trial.at)
 }
