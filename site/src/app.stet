@@ -2,12 +2,18 @@ import widgets/dialog
 import widgets/shortcuts
 import widgets/tooltips
 import ./game
+import ./play/play { Play }
+import ./play/shelf { Shelf }
 import ./views/controls { Controls }
 import ./views/header { Header }
 import ./views/help
 import ./views/inspector { Inspector }
 import ./views/progress { Progress }
 import ./views/stage { Stage }
+
+// Only a save may bring back a break unchecked, or seat shards that the player isn't pressing.
+claim never uses Play.new except [Shelf.resume]
+claim never uses Play.replay except [Shelf.resume]
 
 // A key that has nothing to do is left to the browser, so that the arrows can still scroll.
 live usable = help.commands.filter(command => game.can_make(command.id))

@@ -39,7 +39,7 @@ pub fn choose(chosen: Pot) {
 }
 
 pub fn break_again() {
-  @current = Play(@pot, Random.below(1_000_000_000))
+  @current = Play.dropped(@pot, Random.below(1_000_000_000))
   save()
 }
 

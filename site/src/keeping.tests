@@ -36,6 +36,17 @@ test "a mend is only broken again if the player agrees" {
   expect ama.advice().starts_with("Anansi’s pot has fallen")
 }
 
+test "each drop breaks the pot in a new way" {
+  set_time_limit(120s)
+  tab = Player().tab
+  saves = List.filled_by(3, _ => {
+    tab.click("Break it again")
+    tab.stored(:local, "shelf") else panic("nothing was saved")
+  })
+
+  expect Set.of(saves).size == 3
+}
+
 test "changing pots empties the hand and stops the water" {
   set_time_limit(120s)
   ama = Player()

@@ -3,8 +3,9 @@ import random
 import ../render/model { Model, build_models }
 import ../render/space { Point }
 import ../render/surface { Spot }
-import ../rules/cracks { shatter }
+import ../rules/cracks { shatter, shatter_fairly }
 import ../rules/curve { Placement, Twist, home, twist_steps }
+import ../rules/fracture { Fracture }
 import ../rules/grid { columns, rows }
 import ../rules/mend { Fit, Mend, steps_per_row }
 import ../rules/pots { Pot }
@@ -54,9 +55,22 @@ pub type Play {
   // A shard is never both in the hand and on the pot.
   claim if @hand is some(hand) { @mend.is_loose(hand.shard) }
 
+// Breaks a pot afresh, by this seed or one soon after it.
+pub fn Play.dropped(pot: Pot, first_seed: Int) -> Play {
+  // No shard is a sliver.
+  claim every patches in result.mend.fracture.shards { patches.size >= 60 }
+
+  (seed, fracture) = shatter_fairly(pot.shape(), pot.loose_shards, first_seed)
+  Play.from_pieces(pot, seed, fracture)
+}
+
+// Breaks a pot just as it broke before, even if that was saved with a sliver.
 pub fn Play.new(pot: Pot, seed: Int) -> Play {
+  Play.from_pieces(pot, seed, shatter(pot.shape(), pot.loose_shards, seed))
+}
+
+fn Play.from_pieces(pot: Pot, seed: Int, take fracture: Fracture) -> Play {
   shape = pot.shape()
-  fracture = shatter(shape, pot.loose_shards, seed)
   var rng = random.stream(seed, 1)
   var scattered = List.filled_by(pot.loose_shards, i => i + 1)
   rng.shuffle(edit scattered)

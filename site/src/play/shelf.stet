@@ -27,7 +27,7 @@ pub fn Shelf.keep(edit self, game: Play) {
 }
 
 pub fn Shelf.resume(self, pot: Pot) -> Play {
-  repair = @repairs.get(pot.name) else return Play(pot, first_seed)
+  repair = @repairs.get(pot.name) else return Play.dropped(pot, first_seed)
   var game = Play(pot, repair.seed)
   game.replay(repair.seated, repair.water)
   game

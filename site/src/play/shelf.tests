@@ -1,3 +1,5 @@
+import ./mender { try_to_seat }
+
 fn mended(shards: [Int], seed: Int = 1) -> Play {
   var game = Play(:water, seed)
   game.replay(shards, 6000)
@@ -19,6 +21,21 @@ test "a stale tab doesn't undo another's work, but a new break does" {
   expect kept.resume(:water).mend.is_full()
   kept.keep(Play(:water, 2))
   expect kept.resume(:water) == Play(:water, 2)
+}
+
+test "a break that passed over a sliver comes back as it was" {
+  game = Play.dropped(:wisdom, 20557)
+  var kept = Shelf()
+  kept.keep(game)
+  expect game.seed == 20558 and kept.resume(:wisdom) == game
+}
+
+test "a mend that was saved with a sliver keeps its break, and can be finished" {
+  older = `{"repairs": {"wisdom": {"seed": 20557}}}`
+  var game = json.decode<Shelf>(older).resume(:wisdom)
+  expect game.mend.fracture.shards.map(patches => patches.size).min() == 42
+  while game.mend.leaks().first() is some(shard) { expect try_to_seat(edit game, shard) }
+  expect game.mend.is_whole()
 }
 
 // Shard 1 is part of the rim.

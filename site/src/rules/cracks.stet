@@ -11,8 +11,23 @@ const foot_rows = 12
 // With fewer, one shard could take the whole neck.
 const rim_shards = 3
 
+// A shard with fewer patches is a sliver.
+const least_patches = 60
+
 data Reach { patch: Patch, shard: Int, distance: F64 }
 
+// About one seed in 2,500 leaves a sliver of the Pot of wisdom, so this counts up from `first_seed`
+// until a break has none. It returns that seed and its break.
+pub fn shatter_fairly(shape: Shape, loose_shards: Size, first_seed: Int) -> (Int, Fracture) {
+  var seed = first_seed
+  loop {
+    broken = shatter(shape, loose_shards, seed)
+    if broken.shards.all(patches => patches.size >= least_patches) { return (seed, broken) }
+    seed += 1
+  }
+}
+
+// A save has only a seed and its shards' numbers, so a seed has to go on giving the same break.
 pub fn shatter(shape: Shape, loose_shards: Size, seed: Int) -> Fracture {
   var rng = random.new(seed)
   origins = scatter(shape, loose_shards, edit rng)
@@ -56,7 +71,7 @@ fn wander(patch: Patch, phase: F64) -> F64 {
     + 4.0 * (8.0 * angle - 0.33 * row + 3.0 * phase).sin().asin()
 }
 
-// Each origin is the roomiest of several tries, so that no shard is a sliver.
+// Each origin is the roomiest of several tries, so that a sliver is rare.
 fn scatter(shape: Shape, count: Size, edit rng: Rng) -> List<Patch> {
   first = Patch { row: rows - 4, column: rng.below(columns) }
   var origins = List.filled_by(rim_shards, i => first.turned(i * columns / rim_shards))
