@@ -122,10 +122,10 @@ pub fn pass_time(seconds: F64) {
   row_before = @current.mend.water_row()
   @current.pour_for(seconds)
   announce_rise(row_before, @current.mend.water_row())
-  if was_filling and @current.pouring != :filling {
-    save()
-    if @current.mend.is_full() { sound.fanfare() }
-  }
+
+  // The player may leave while the water is still climbing.
+  if @current.mend.water_row() > row_before { save() }
+  if was_filling and @current.mend.is_full() { sound.fanfare() }
 }
 
 fn announce_rise(from: F64, to: F64) {

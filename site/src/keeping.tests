@@ -57,6 +57,22 @@ test "changing pots empties the hand and stops the water" {
   expect ama.tab.is_disabled("Put down") and ama.tab.texts(css(".liters")) == ["0.0 of 13.4 liters"]
 }
 
+test "water that's still climbing stays in the pot when the player leaves, and so does its proverb" {
+  set_time_limit(120s)
+  var ama = Player()
+  ama.resume(:water, 10)
+  ama.pour(watching: 2s)
+  liters = ama.tab.texts(css(".liters"))
+  expect ama.advice() == "The water climbs…" and ama.tab.count(css(".regained")) == 1
+  if each(false, true) {
+    ama.tab.reload()
+  } else {
+    for pot in ["Palm-wine jar", "Water pot"] { ama.tab.click(pot) }
+  }
+
+  expect ama.tab.texts(css(".liters")) == liters and ama.tab.count(css(".regained")) == 1
+}
+
 test "pouring in one tab doesn't lose a shard that was seated in another" {
   set_time_limit(120s)
   var kofi = Player(), ama = Player()
