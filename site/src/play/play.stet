@@ -52,6 +52,8 @@ pub type Play {
   // Only a press seats a shard, and only pouring adds water.
   claim every method except [press, replay] { @mend.seated == old @mend.seated }
   claim every method except [pour_for, replay] { @mend.water == old @mend.water }
+  // Every shard but the foot has a place on the ground.
+  claim every shard in 1..@mend.seated.size { @scattered.has(shard) }
   // A shard is never both in the hand and on the pot.
   claim if @hand is some(hand) { @mend.is_loose(hand.shard) }
 
@@ -72,7 +74,11 @@ pub fn Play.new(pot: Pot, seed: Int) -> Play {
 fn Play.from_pieces(pot: Pot, seed: Int, take fracture: Fracture) -> Play {
   shape = pot.shape()
   var rng = random.stream(seed, 1)
-  var scattered = List.filled_by(pot.loose_shards, i => i + 1)
+  var scattered = List.filled_by(fracture.shards.size - 1, i => i + 1)
+  prove every shard in 1..fracture.shards.size {
+    scattered[shard - 1] == shard and scattered.has(shard)
+  }
+
   rng.shuffle(edit scattered)
   Play {
     pot,

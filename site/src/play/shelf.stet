@@ -18,6 +18,27 @@ pub fn Shelf.new() -> Shelf { Shelf {} }
 
 // If another tab has been mending the same pieces, its work is kept too.
 pub fn Shelf.keep(edit self, game: Play) {
+  spec name = game.pot.name
+
+  // It has all of this mend's work.
+  claim @repairs.get(name) is some(kept)
+    and kept.seed == game.seed
+    and kept.water >= game.mend.water
+    and every shard in 1..game.mend.seated.size {
+      kept.seated.has(shard) or not game.mend.seated[shard]
+    }
+
+  // It loses nothing that was saved of the same break, or of another pot.
+  claim if (old @repairs).get(name) is some(earlier) and earlier.seed == game.seed {
+    @repairs.get(name) is some(kept)
+      and kept.water >= earlier.water
+      and every shard in 1..game.mend.seated.size {
+        kept.seated.has(shard) or not earlier.seated.has(shard)
+      }
+  }
+
+  claim every other, earlier in old @repairs { other == name or @repairs.get(other) == earlier }
+
   @chosen = game.pot
   edit repair = @repairs.get_or_insert(game.pot.name, Repair { seed: game.seed })
   if repair.seed != game.seed { repair = Repair { seed: game.seed } }
