@@ -1,4 +1,4 @@
-import ./mender { try_to_seat }
+import ./mender { leaky_stages, try_to_seat }
 
 fn mended(shards: [Int], seed: Int = 1) -> Play {
   var game = Play(:water, seed)
@@ -12,6 +12,15 @@ test "a pot comes back as it was left, whatever order its shards are numbered in
   kept.keep(game)
   kept.keep(Play(:wine, 5))
   expect kept.resume(:water).mend == game.mend and kept.chosen == :wine
+}
+
+test "every stage of a mend in a random order comes back as it was left" {
+  set_time_limit(120s)
+  for game in leaky_stages(each(Pot.all), each(0..3)) {
+    var kept = Shelf()
+    kept.keep(game)
+    expect kept.resume(game.pot).mend == game.mend
+  }
 }
 
 test "a stale tab doesn't undo another's work, but a new break does" {
