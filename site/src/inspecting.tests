@@ -38,6 +38,15 @@ test "the section shows water up to the lowest hole, and none above" {
   expect section_at(ama, 0.0, 27.0).b == 224 and section_at(ama, 0.0, 36.0).a == 0
 }
 
+test "the section's water is level with the lowest hole higher up, too" {
+  set_time_limit(120s)
+  var ama = Player()
+  ama.resume(:water, 5)
+  ama.pour(watching: 3s)
+  expect ama.advice().starts_with("The water runs out 7.3 cm up.")
+  expect section_at(ama, 0.0, 68.0).b == 224 and section_at(ama, 0.0, 78.0).a == 0
+}
+
 fn close_up(ama: Player) -> List<TestColor> {
   wait(2s)
   List.filled_by(5, i => ama.tab.color_at(css("#close-up"), 92.0 + 20.0 * F64(i), 85.0))

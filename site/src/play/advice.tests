@@ -1,5 +1,5 @@
 import ../render/surface { Spot }
-import ../rules/grid { Patch }
+import ../rules/grid { Patch, Side }
 import ../rules/pots { Pot }
 import ./mender { leaky_stages, try_to_seat }
 
@@ -21,6 +21,44 @@ test "the advice points a shard the right way" {
   expect advice_at(22, 0.0, twist: 6).contains("upside down")
   expect advice_at(22, 0.0, twist: 11).contains("Spin it")
   expect advice_at(59, 0.0).contains("no neighbor")
+}
+
+test "at its own height, a shard is told what's wrong with each other place round the pot" {
+  var game = Play(:water, 1), told = Set<Text>()
+  for shard in 1..=10 {
+    middle = game.models[shard].middle
+    game.pick_up(shard)
+    game.spin(-game.twists[shard])
+    for turn in 5..=115 {
+      game.move_to(:laid(Spot { row: middle.row, column: middle.column + F64(turn) }))
+      fault = fault_of(game.mend, game.mend.fracture.shards[shard].map(patch => patch.turned(turn)))
+      expect advice_for(game).contains(fault)
+      told.add(fault)
+    }
+  }
+
+  expect told.size == 3
+}
+
+fn fault_of(mend: Mend, place: [Patch]) -> Text {
+  if place.any(patch => mend.covers(patch)) { return "mended clay is in its way" }
+  around = place.flat_map(patch => Side.all.filter_map(side => patch.beside(side)))
+  if around.any(patch => mend.covers(patch)) { "edges don’t match" } else { "no neighbor" }
+}
+
+test "the news that a shard is in lasts until another is taken, or water is poured" {
+  var game = Play(:water, 1)
+  expect try_to_seat(edit game, game.mend.leaks()[0])
+  game.turn_pot(5.0)
+  expect advice_for(game).starts_with("It’s in!")
+  if each(false, true) {
+    game.start_pouring()
+  } else {
+    game.pick_next()
+    game.put_down()
+  }
+
+  expect not advice_for(game).starts_with("It’s in!")
 }
 
 // The number that the advice has just before these words.

@@ -40,3 +40,13 @@ test "every vertex has a place and a direction" {
     }
   }
 }
+
+test "a shard is as thick as the wall where it came from: 17 mm at the base, and 5 at the rim" {
+  pot = each(Pot.all)
+  for solid in build_models(pot.shape(), shatter(pot.shape(), pot.loose_shards, 1))[1..] {
+    for i, vertex in solid.outside.vertices {
+      thickness = vertex.position.minus(solid.inside.vertices[i].position).dot(vertex.normal)
+      expect thickness.is_near(17.0 - 12.0 * vertex.v, 1e-6)
+    }
+  }
+}
