@@ -108,13 +108,7 @@ fn press_all(edit mend: Mend, shards: [Int]) {
   claim has_only_seated(old mend, mend, shards)
 
   for _ in 1..mend.seated.size {
-    invariant has_only_seated(old mend, mend, shards)
-
-    for shard in shards {
-      invariant has_only_seated(old mend, mend, shards)
-
-      _ = mend.press(shard, home)
-    }
+    for shard in shards { _ = mend.press(shard, home) }
   }
 }
 

@@ -176,6 +176,7 @@ pub proof fn seats_only_against_mended_clay(mend: Mend, shard: Int, at: Placemen
 pub proof fn can_always_go_on(mend: Mend) {
   claim if mend.lowest_hole() is some(hole) { mend.fit(mend.fracture.owner(hole), home) == :seats }
 
+  // What's below the lowest hole is mended, and so is a neighbor.
   hole = mend.lowest_hole() else return
   prove mend.fracture.shards[mend.fracture.owner(hole)].has(hole) and mend.is_backed(hole, :below)
 }
@@ -201,6 +202,7 @@ pub proof fn each_leak_will_seat(mend: Mend, shard: Int) {
   require mend.leaks().has(shard)
   claim mend.is_loose(shard) and mend.fit(shard, home) == :seats
 
+  // A leak reaches as low as any hole, so there's mended clay below it.
   hole = mend.lowest_hole() else return
   bottom = mend.fracture.shards[shard].first_where(patch => patch.row == hole.row) else return
   prove mend.fracture.shards[shard].has(bottom) and mend.is_backed(bottom, :below)
