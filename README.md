@@ -27,30 +27,53 @@ controls are beside the pot, and the close-up is a scroll away.
 
 ## The rules, and what's proved
 
-A pot's surface is 7,200 patches, in 60 rows. These are proved in site/src/rules, for any pot and
-any break. The proofs are about calls that return, and don't rule out a panic.
+A pot's surface is 7,200 patches, in 60 rows. What's proved is proved for any pot and any break. The
+proofs are about calls that return, and don't rule out a panic.
 
-1. **Every patch belongs to exactly one shard.** That each shard is in one piece, and isn't a
-   sliver, is only tested.
-2. **A shard seats only where its curve and its broken edges agree with its neighbors.** It seats
-   just when it's upright, in the place that it broke from, and beside a seated shard. It's given a
-   rock of at least 4 degrees where its curve is wrong, and none where it's right. Which patches lie
-   beside which is only tested, and so is finding the place that the pointer means.
-3. **Water never stands above the lowest hole that remains.** None is spilled until it reaches a
-   hole or the rim. The proof counts in rows. That a later row is higher on these three pots, and
-   that the water and the holes are drawn at their rows, is only tested.
-4. **A mend can't get stuck.** The shard for the lowest hole will always seat in its place. That the
-   pointer and the keys can bring it there is only tested.
-5. **The pot holds more water just when all of its leaks are in.** No other shards will do instead,
-   each leak will seat without waiting for another shard, and none is counted twice. That the page
-   gives this count is only tested. So is the drawing of the streams, which leave the wall at the
-   bottom of each leak and never pass through mended clay.
+1. **Every patch belongs to exactly one shard.** That's proved.
+   - Checked at every new break: no shard is a sliver, of fewer than 60 patches. If one is, the next
+     seed is tried, and it's proved that only a break that passes is used. A saved break isn't
+     checked.
+   - Only tested, on generated seeds: a fair break is found, and each shard is in one piece.
+2. **A shard seats only where its curve and its broken edges agree with its neighbors.**
+   - Proved: it seats just when it's upright, in the place that it broke from, and beside a seated
+     shard. A press seats the shard in the hand just when it fits, and seats no other.
+   - Only tested: finding the place that the pointer means, and sliding the last little way.
+3. **A shard rocks visibly where its curve is wrong.**
+   - Proved: the shard on the ghost is given a rock of at least 4 degrees if it's askew or at the
+     wrong height, and none otherwise.
+   - Only tested: it's drawn tipping that far each way, every second. On the first breaks, that
+     moves each shard at least 3 pixels on a laptop, and 1 on the smallest phone. One shard's rocking
+     is measured on the page, with and without reduced motion.
+4. **Water never stands above the lowest hole that remains.**
+   - Proved, counting in rows. None is spilled until it reaches a hole or the rim, and a full pot
+     has no hole.
+   - Only tested: a later row is higher on these three pots, and the water and the holes are drawn
+     at their rows. The water's pixels are read from the side and from above, through whole mends.
+     Only running water is drawn any higher: Anansi's jet, and a stream as it crosses a leak's
+     sloping broken face.
+5. **A mend can't get stuck.**
+   - Proved: the shard for the lowest hole will always seat in its place, and it's the one that
+     Anansi hands over.
+   - Only tested: the pointer and the keys can bring it there.
+6. **The pot holds more water just when all of its leaks are in.**
+   - Proved, whatever moves come between. No other shards will do instead, each leak will seat
+     without waiting for another shard, and none is counted twice.
+   - Only tested: the page gives this count, and the streams leave the wall at the bottom of each
+     leak and never pass through mended clay.
+7. **A seated shard stays seated, and water stays in the pot.**
+   - Proved of every move. What's put in a save has all of the mend's shards and water, and loses
+     nothing that was saved of the same break or of another pot.
+   - Only tested: the page saves as it goes, even during a pour, a save comes back as it was left,
+     and "Break it again" asks before it throws a mend away. A save is replayed through the rules,
+     so a forged one can't hang a shard in the air or hold water over a hole.
 
-The drawing, the advice, the figures, the controls and saving are only tested. The page tests mend a
-whole pot by dragging, and read back pixels and numbers. A save is replayed through the rules, so a
-forged one can't break them. In 16 windows, from 320 by 568 and 568 by 320 up, tests check that the
-stage, the advice, a proverb and every move's button are in view, and that nothing overlaps. No test
-checks how the sounds sound, or how the scenery looks.
+The rest of the drawing, the advice, the figures and the controls are only tested. That includes the
+clues of a shard's wall and the ghost's bands. Generated moves are compared with a plain model, and
+the page tests mend a whole pot by dragging, and read back pixels and numbers. In 16 windows, from
+320 by 568 and 568 by 320 up, tests check that the stage, the advice, a proverb and every move's
+button are in view, and that nothing overlaps. No test checks how the sounds sound, or how the
+scenery looks.
 
 ## Choices that the brief left open
 
@@ -66,7 +89,8 @@ checks how the sounds sound, or how the scenery looks.
   part of the pot runs down the outside of it.
 - A regained proverb shows for six seconds, on a line of its own under the stage. If several come
   together they take turns, even if you go on to another pot. The list keeps them all.
-- A seated shard stays seated, and water stays in the pot.
+- A seated shard can't be taken off, and water can't be emptied, except by breaking the pot again.
+- A saved mend keeps its break, even the rare one with a sliver from before breaks were checked.
 - If two tabs mend the same break, the work of both is kept, and shows after a reload. If they have
   different breaks of one pot, the last to save is kept.
 
