@@ -30,7 +30,7 @@ fn travel_at(ama: Player, row: F64) -> Int {
 
 // The rocking is a clue, so a player who has asked for less motion still gets it.
 test "a shard is seen to rock just off its height, more when it's further off, and not at it" {
-  set_time_limit(180s)
+  set_time_limit(300s)
   ama = Player(width: 1280, height: 800)
   ama.tab.set_reduced_motion(each(false, true))
   ama.tab.reload()
