@@ -36,6 +36,20 @@ test "a mend is only broken again if the player agrees" {
   expect ama.advice().starts_with("Anansi’s pot has fallen")
 }
 
+test "the last pot, once it's full, is only played again if the player agrees" {
+  set_time_limit(120s)
+  var ama = Player()
+  ama.resume(:wisdom, 24, water: 6000)
+  ama.tab.click("Play again")
+  expect ama.tab.count(css(".regained")) == 3
+  ama.tab.click("Cancel")
+  ama.tab.reload()
+  expect ama.advice().starts_with("It holds to the rim.")
+  ama.tab.click("Play again")
+  ama.tab.click("Drop it")
+  expect ama.advice().starts_with("Anansi’s pot has fallen")
+}
+
 test "each drop breaks the pot in a new way" {
   set_time_limit(120s)
   tab = Player().tab

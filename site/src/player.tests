@@ -26,10 +26,11 @@ pub fn Player.choose(edit self, pot: Pot) {
   wait(3s)
 }
 
-// Comes back to a dry pot that has its lowest shards in, which is quicker than seating them.
-pub fn Player.resume(edit self, pot: Pot, seated: Int) {
+// Comes back to a pot that has its lowest shards in, which is quicker than seating them.
+pub fn Player.resume(edit self, pot: Pot, seated: Int, water: Int = 0) {
   @twin = Play(pot, 1)
   for _ in 0..seated { @twin.replay([@lowest_shard()], 0) }
+  @twin.replay([], water)
   var kept = Shelf()
   kept.keep(@twin)
   @tab.store(:local, "shelf", json.encode(kept))
