@@ -15,6 +15,11 @@ import ./views/stage { Stage }
 claim never uses Play.new except [Shelf.resume]
 claim never uses Play.replay except [Shelf.resume]
 
+// No button throws a mend away unless the player has agreed, or it has no shard in yet.
+claim before game.break_again() { dialog.confirm returned true or Play.is_begun returned false }
+
+claim never uses Play.dropped except [game.break_again, Shelf.resume]
+
 // A key that has nothing to do is left to the browser, so that the arrows can still scroll.
 live usable = help.commands.filter(command => game.can_make(command.id))
 
