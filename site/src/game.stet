@@ -1,5 +1,6 @@
 // The page's state, and what the player can do to it.
 import storage
+import widgets/dialog
 import ./play/grip { Grip, take_hold }
 import ./play/layout { Layout }
 import ./play/play { Play, column_step, row_step }
@@ -38,7 +39,22 @@ pub fn choose(chosen: Pot) {
   save()
 }
 
-pub fn break_again() {
+pub action ask_to_break() {
+  skip if running
+
+  detail = "It will break in a new way, and this mend will be lost."
+  if not @current.is_begun()
+      or await dialog.confirm(
+        "Drop this pot again?",
+        detail: detail,
+        accept: "Drop it",
+        is_destructive: true,
+      ) {
+    break_again()
+  }
+}
+
+fn break_again() {
   @current = Play.dropped(@pot, Random.below(1_000_000_000))
   save()
 }

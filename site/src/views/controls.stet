@@ -38,7 +38,7 @@ pub view Controls() {
         } else if game.pot.next() is some(next) {
           <button class="primary" on.click={game.choose(next)}>"Next pot"</button>
         } else {
-          <button class="primary" on.click={game.break_again()}>"Play again"</button>
+          <button class="primary" on.click={game.ask_to_break()}>"Play again"</button>
         }
         <Button move={:pour} class="pour"><Icon name={icons.droplets}/>{Move.pour.label}</Button>
       </div>

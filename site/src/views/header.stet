@@ -1,24 +1,8 @@
 import icons { Icon }
-import widgets/dialog
 import ../game
 import ../rules/pots { Pot }
 import ../sound
 import ./help { Help }
-
-action ask_to_break() {
-  skip if running
-
-  detail = "It will break in a new way, and this mend will be lost."
-  if not game.current.is_begun()
-      or await dialog.confirm(
-        "Drop this pot again?",
-        detail: detail,
-        accept: "Drop it",
-        is_destructive: true,
-      ) {
-    game.break_again()
-  }
-}
 
 pub view Header() {
   var shows_help = false
@@ -36,7 +20,7 @@ pub view Header() {
         </button>
       }
     </div>
-    <Tool label="Break it again" on.click={ask_to_break()}><Icon name={icons.hammer}/></Tool>
+    <Tool label="Break it again" on.click={game.ask_to_break()}><Icon name={icons.hammer}/></Tool>
     <Tool
       label={if sound.is_muted { "Turn sound on" } else { "Turn sound off" }}
       on.click={sound.toggle()}
