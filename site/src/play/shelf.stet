@@ -12,7 +12,20 @@ Repair is Json
 
 // `repairs` has one for each pot that's been tried, by its name.
 pub type Shelf { pub readonly chosen: Pot = :water, repairs: Map<Text, Repair> = Map() }
+  // Whichever tab saves, and however old its mend is, no pot loses its break, a shard or any water.
+  claim every method {
+    every name, earlier in old @repairs {
+      @repairs.get(name) is some(later) and later.goes_on_from(earlier)
+    }
+  }
+
 pub Shelf is Json
+
+spec fn Repair.goes_on_from(self, earlier: Repair) -> Bool {
+  @seed == earlier.seed
+    and @water >= earlier.water
+    and every shard in earlier.seated { @seated.has(shard) }
+}
 
 pub fn Shelf.new() -> Shelf { Shelf {} }
 
