@@ -91,8 +91,9 @@ scenery looks.
   together they take turns, even if you go on to another pot. The list keeps them all.
 - A seated shard can't be taken off, and water can't be emptied, except by breaking the pot again.
 - A saved mend keeps its break, even the rare one with a sliver from before breaks were checked.
-- If two tabs mend the same break, the work of both is kept, and shows after a reload. If they have
-  different breaks of one pot, the last to save is kept.
+- All of a browser's tabs share one mend of each pot, and each shows the others' shards, water and
+  new breaks as they come. Each tab has its own hand and its own choice of pot.
+- Breaking a pot again asks first, unless no shard has been seated.
 
 ## The code
 

@@ -13,12 +13,14 @@ import ./views/stage { Stage }
 
 // Only a save may bring back a break unchecked, or seat shards that the player isn't pressing.
 claim never uses Play.new except [Shelf.resume]
-claim never uses Play.replay except [Shelf.resume]
+claim never uses Play.replay except [Shelf.resume, Shelf.catch_up]
 
 // No button throws a mend away unless the player has agreed, or it has no shard in yet.
 claim before game.break_again() { dialog.confirm returned true or Play.is_begun returned false }
 
+// Nothing else drops a pot, or takes one out of the save.
 claim never uses Play.dropped except [game.break_again, Shelf.resume]
+claim never uses Shelf.forget except [game.break_again]
 
 // A key that has nothing to do is left to the browser, so that the arrows can still scroll.
 live usable = help.commands.filter(command => game.can_make(command.id))

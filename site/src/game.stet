@@ -14,7 +14,7 @@ import ./sound
 
 const reading_time = 6s
 
-live saved = storage.slot("shelf", Shelf())
+live saved = storage.slot("shelf", Shelf(), on.outside_change: catch_up())
 
 pub var current = @saved.value.resume(@saved.value.chosen)
 
@@ -33,6 +33,11 @@ fn save() {
   @saved.change(it => it.keep(latest))
 }
 
+fn catch_up() {
+  newest = @saved.value
+  newest.catch_up(edit @current)
+}
+
 pub fn choose(chosen: Pot) {
   if chosen == @pot { return }
   @current = @saved.value.resume(chosen)
@@ -41,6 +46,10 @@ pub fn choose(chosen: Pot) {
 
 pub action ask_to_break() {
   skip if running
+
+  // A tab that's been asleep may have missed another's saves.
+  @saved.read_again()
+  catch_up()
 
   detail = "It will break in a new way, and this mend will be lost."
   if not @current.is_begun()
@@ -55,8 +64,14 @@ pub action ask_to_break() {
 }
 
 fn break_again() {
-  @current = Play.dropped(@pot, Random.below(1_000_000_000))
-  save()
+  dropped = Play.dropped(@pot, Random.below(1_000_000_000))
+  @saved.change(it => {
+    it.forget(dropped.pot)
+    it.keep(dropped)
+  })
+
+  // This comes last, since a save first catches up with any other tab's break.
+  @current = dropped
 }
 
 // Each move has a button and a key.

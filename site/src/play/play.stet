@@ -98,9 +98,9 @@ pub fn Play.replay(edit self, seated: [Int], water: Int) {
 
   claim @mend.water <= old @mend.water + max(water, 0)
 
-  @hand = none
   press_all(edit @mend, seated)
   @mend.pour(water.clamp(0, rows * steps_per_row))
+  if @hand is some(hand) and not @mend.is_loose(hand.shard) { @hand = none }
 }
 
 // A shard may need a later one for its neighbor, so they're all tried once for each.

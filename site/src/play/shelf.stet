@@ -13,7 +13,7 @@ Repair is Json
 // `repairs` has one for each pot that's been tried, by its name.
 pub type Shelf { pub readonly chosen: Pot = :water, repairs: Map<Text, Repair> = Map() }
   // Whichever tab saves, and however old its mend is, no pot loses its break, a shard or any water.
-  claim every method {
+  claim every method except [forget] {
     every name, earlier in old @repairs {
       @repairs.get(name) is some(later) and later.goes_on_from(earlier)
     }
@@ -29,35 +29,40 @@ spec fn Repair.goes_on_from(self, earlier: Repair) -> Bool {
 
 pub fn Shelf.new() -> Shelf { Shelf {} }
 
-// If another tab has been mending the same pieces, its work is kept too.
+// Adds a mend's work to what's saved, unless another tab has broken the pot again since.
 pub fn Shelf.keep(edit self, game: Play) {
   spec name = game.pot.name
+  spec earlier = (old @repairs).get(name) else Repair { seed: game.seed }
 
   // It has all of this mend's work.
-  claim @repairs.get(name) is some(kept)
-    and kept.seed == game.seed
-    and kept.water >= game.mend.water
-    and every shard in 1..game.mend.seated.size {
-      kept.seated.has(shard) or not game.mend.seated[shard]
-    }
-
-  // It loses nothing that was saved of the same break, or of another pot.
-  claim if (old @repairs).get(name) is some(earlier) and earlier.seed == game.seed {
+  claim if earlier.seed == game.seed {
     @repairs.get(name) is some(kept)
-      and kept.water >= earlier.water
+      and kept.seed == game.seed
+      and kept.water >= game.mend.water
       and every shard in 1..game.mend.seated.size {
-        kept.seated.has(shard) or not earlier.seated.has(shard)
+        kept.seated.has(shard) or not game.mend.seated[shard]
       }
   }
 
-  claim every other, earlier in old @repairs { other == name or @repairs.get(other) == earlier }
+  // None of it goes to another break, or another pot.
+  claim if earlier.seed != game.seed { @repairs.get(name) == earlier }
+  claim every other, repair in old @repairs { other == name or @repairs.get(other) == repair }
 
   @chosen = game.pot
   edit repair = @repairs.get_or_insert(game.pot.name, Repair { seed: game.seed })
-  if repair.seed != game.seed { repair = Repair { seed: game.seed } }
-  repair.seated =
-    game.scattered.filter(shard => game.mend.seated[shard] or repair.seated.has(shard))
+  if repair.seed != game.seed { return }
+  repair.seated += game.scattered.filter(
+    shard => game.mend.seated[shard] and not repair.seated.has(shard)
+  )
   repair.water = max(repair.water, game.mend.water)
+}
+
+// Throws a pot's mend away, to make room for a new break.
+pub fn Shelf.forget(edit self, pot: Pot) {
+  claim not @repairs.has(pot.name)
+  claim every other, repair in old @repairs { other == pot.name or @repairs.get(other) == repair }
+
+  _ = @repairs.swap_remove(pot.name)
 }
 
 pub fn Shelf.resume(self, pot: Pot) -> Play {
@@ -65,4 +70,14 @@ pub fn Shelf.resume(self, pot: Pot) -> Play {
   var game = Play(pot, repair.seed)
   game.replay(repair.seated, repair.water)
   game
+}
+
+// Brings a mend up to date with what other tabs have saved, which may be a new break.
+pub fn Shelf.catch_up(self, edit game: Play) {
+  repair = @repairs.get(game.pot.name) else return
+  if repair.seed == game.seed {
+    game.replay(repair.seated, max(repair.water, game.mend.water) - game.mend.water)
+  } else {
+    game = @resume(game.pot)
+  }
 }
