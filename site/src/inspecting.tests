@@ -67,3 +67,15 @@ test "a shard can be turned over in the hand, without moving it on the ghost" {
   ama.tab.click("Inside")
   expect close_up(ama) != painted
 }
+
+test "the keyboard can tip the shard in the hand, to look at its top edge" {
+  set_time_limit(120s)
+  ama = Player()
+  ama.tab.press("n")
+  (painted, advice) = (close_up(ama), ama.advice())
+  ama.tab.focus("Paint")
+  ama.tab.press("shift+tab")
+  expect ama.tab.is_focused(css("#close-up"))
+  for _ in 0..4 { ama.tab.press("down") }
+  expect close_up(ama) != painted and ama.advice() == advice
+}
