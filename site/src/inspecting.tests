@@ -79,3 +79,34 @@ test "the keyboard can tip the shard in the hand, to look at its top edge" {
   for _ in 0..4 { ama.tab.press("down") }
   expect close_up(ama) != painted and ama.advice() == advice
 }
+
+fn drag_close_up(ama: Player, across: F64, down: F64) {
+  ama.tab.point_at(css("#close-up"), 120.0, 70.0)
+  ama.tab.pointer_down()
+  ama.tab.point_at(css("#close-up"), 120.0 + across, 70.0 + down)
+  ama.tab.pointer_up()
+}
+
+const arrows: List<(Text, F64, F64)> = [
+  ("left", -20.0, 0.0), ("up", 0.0, -20.0), ("right", 20.0, 0.0), ("down", 0.0, 20.0),
+]
+
+test "each way that a drag turns the close-up, an arrow key does too, and nothing else moves" {
+  set_time_limit(180s)
+  ama = Player()
+  ama.tab.press("h")
+  for _ in 0..ama.twin.twists[ama.lowest_shard()] { ama.tab.press("q") }
+  for _ in 0..2 { ama.tab.press("down") }
+
+  // Each path turns about both axes, which between them reach any view.
+  for i, first in arrows {
+    path = [first, arrows[(i + 1) % 4], first]
+    ama.tab.click("Paint")
+    for (_, across, down) in path { drag_close_up(ama, across, down) }
+    dragged = close_up(ama)
+    ama.tab.click("Paint")
+    expect close_up(ama) != dragged
+    for (key, _, _) in path { ama.tab.press_in(css("#close-up"), key) }
+    expect close_up(ama) == dragged and ama.advice().ends_with("Press it in!")
+  }
+}
