@@ -14,7 +14,8 @@ It's written in Stet, whose pages are experimental. It has only been tried in Ch
 
 - **Drag a shard onto the ghost of the pot.** It rocks wherever its curve is wrong.
 - **Spin it upright** with the wheel or the buttons, and slide it until it lies still. Its bend, the
-  thickness of its wall and its paint tell you its height. The close-up lets you turn it any way.
+  thickness of its wall and its paint tell you its height. The close-up lets you turn it any way,
+  by dragging, or with the arrow keys once you've tabbed to it.
 - **Drag the pot to turn it,** and let go of the shard where the broken edges match.
 - **Pour at any time.** The water climbs to the lowest hole, and brings back three proverbs on its
   way to the rim.

@@ -110,6 +110,7 @@ aside h2 {
   width: 100%;
   height: 11.5rem;
   background: radial-gradient(closest-side, #5a3c42, transparent);
+  outline-offset: -2px;
   cursor: move;
   touch-action: none;
 }

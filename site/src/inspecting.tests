@@ -110,3 +110,13 @@ test "each way that a drag turns the close-up, an arrow key does too, and nothin
     expect close_up(ama) == dragged and ama.advice().ends_with("Press it in!")
   }
 }
+
+test "after a drag of the close-up, the arrows still slide the shard on the ghost" {
+  set_time_limit(120s)
+  ama = Player()
+  ama.tab.press("n")
+  measures = ama.tab.texts(css(".calipers dd"))
+  drag_close_up(ama, 40.0, 0.0)
+  ama.tab.press("down")
+  expect ama.tab.texts(css(".calipers dd")) != measures
+}

@@ -14,6 +14,10 @@ pub view Help(on.close) {
           <strong>"Drag a shard onto the ghost. "</strong> "It rocks wherever its curve is wrong."
         </li>
         <li>
+          <strong>"Turn it over in your hand. "</strong>
+          "Drag its close-up, or Tab there and use the arrows."
+        </li>
+        <li>
           <strong>"Spin it upright, "</strong>
           "with the wheel or the buttons, and slide it up or down until it lies still."
         </li>

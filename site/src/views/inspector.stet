@@ -12,6 +12,9 @@ import ../scene/vessel { draw_shard }
 
 const radians_a_pixel = 0.014
 
+// An arrow key turns the shard as far as a drag of this many pixels.
+const key_pixels = 20.0
+
 table Aspect | label: Str | angle: F64 {
   paint      | "Paint"    | 0.0
   edge       | "Edge"     | pi / 2.0
@@ -58,10 +61,22 @@ view Turntable(shard: Int) {
   var tumble = Rotation {}
   var pointers = gestures.Pointers()
 
-  fn turn(event: PointerEvent) {
-    motion = @pointers.move(event) else return
-    @tumble =
-      @tumble.then(yaw(motion.dx * radians_a_pixel)).then(pitch(motion.dy * radians_a_pixel))
+  fn turn(across: F64, down: F64) {
+    @tumble = @tumble.then(yaw(across * radians_a_pixel)).then(pitch(down * radians_a_pixel))
+  }
+
+  fn turn_by_key(event: KeyEvent) {
+    if event.alt or event.ctrl or event.meta { return }
+    match event.key {
+      "ArrowLeft" => turn(-key_pixels, 0.0)
+      "ArrowRight" => turn(key_pixels, 0.0)
+      "ArrowUp" => turn(0.0, -key_pixels)
+      "ArrowDown" => turn(0.0, key_pixels)
+      else => return
+    }
+
+    event.prevent_default()
+    event.stop_propagation()
   }
 
   fn animate(element: HTMLCanvasElement) {
@@ -72,13 +87,17 @@ view Turntable(shard: Int) {
     })
   }
 
+  // A drag doesn't give it the focus, so that the arrows go on moving the shard on the ghost.
   <canvas
     id="close-up"
-    role="img"
-    aria-label="The shard in your hand. Drag to turn it over."
+    role="application"
+    tabindex="0"
+    aria-label="The shard in your hand. Drag it or use the arrow keys to turn it over."
+    on.keydown={turn_by_key(event)}
+    on.mousedown={event.prevent_default()}
     on.mount={await animate(element)}
     on.pointerdown={@pointers.press(event)}
-    on.pointermove={turn(event)}
+    on.pointermove={if @pointers.move(event) is some(motion) { turn(motion.dx, motion.dy) }}
     on.pointerup={@pointers.lift(event)}
     on.pointercancel={@pointers.cancel(event)}
   ></canvas>
