@@ -132,3 +132,11 @@ test "in any window, the game can be played and read without scrolling" {
     }
   }
 }
+
+test "on a phone held sideways, the help opens at its first step" {
+  set_time_limit(120s)
+  tab = Player(width: 568, height: 320).tab
+  tab.click("How to mend")
+  wait(1s)
+  expect is_within(tab.bounding_box(css(".help li:first-child")), tab.bounding_box(css(".help")))
+}
