@@ -140,3 +140,21 @@ test "on a phone held sideways, the help opens at its first step" {
   wait(1s)
   expect is_within(tab.bounding_box(css(".help li:first-child")), tab.bounding_box(css(".help")))
 }
+
+test "in any window, each dialog opens at its heading, and can be closed" {
+  set_time_limit(300s)
+  var ama = Player()
+  ama.resume(:water, 1)
+  for (width, height) in windows {
+    ama.tab.resize(width, height)
+    for (open, close) in [("How to mend", "Back to the pot"), ("Break it again", "Cancel")] {
+      ama.tab.click(open)
+      wait(500ms)
+      box = ama.tab.bounding_box(css("dialog"))
+      expect is_within(box, window_of(width, height))
+      expect is_within(ama.tab.bounding_box(css("dialog h2")), box)
+      ama.tab.click(close)
+      wait(500ms)
+    }
+  }
+}
