@@ -126,7 +126,7 @@ aside h2 {
 
 dialog { background: var(--panel); color: var(--cream); }
 dialog.help { width: 42rem; }
-.help h2 { font: 600 1.4rem var(--font-heading); }
+.help h2 { font: 600 1.4rem var(--font-heading); outline: none; }
 .help li { font-size: 1rem; }
 .help .columns { --column-width: 13rem; }
 .help ol { display: grid; gap: 0.8rem; align-content: start; margin: 0; padding-left: 1.2rem; }

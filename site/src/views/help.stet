@@ -7,7 +7,8 @@ pub live commands =
 
 pub view Help(on.close) {
   <dialog.Dialog class="help" aria-label="How to mend" on.close={on.close()}>
-    <h2>"How to mend"</h2>
+    // Otherwise the button at the end would take the focus, and scroll the first steps away.
+    <h2 tabindex="-1" autofocus>"How to mend"</h2>
     <div class="columns">
       <ol class="wide">
         <li>
