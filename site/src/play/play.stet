@@ -5,7 +5,7 @@ import ../render/space { Point }
 import ../render/surface { Spot }
 import ../rules/cracks { shatter, shatter_fairly }
 import ../rules/curve { Placement, Twist, home, twist_steps }
-import ../rules/fracture { Fracture }
+import ../rules/fracture { Fracture, foot }
 import ../rules/grid { columns, rows }
 import ../rules/mend { Fit, Mend, steps_per_row }
 import ../rules/pots { Pot }
@@ -120,7 +120,12 @@ spec fn has_only_seated(before: Mend, after: Mend, shards: [Int]) -> Bool {
     }
 }
 
-pub fn Play.is_begun(self) -> Bool { @mend.loose_count() < @pot.loose_shards }
+pub fn Play.is_begun(self) -> Bool {
+  // A mend that isn't begun is thrown away unasked, so it has no shard in but the foot.
+  claim result == any shard in 1..@mend.seated.size { @mend.seated[shard] }
+
+  @mend.seated[foot + 1..].has(true)
+}
 
 // Lays a loose shard halfway up the ghost. Any other that was in the hand goes back to the ground.
 pub fn Play.pick_up(edit self, shard: Int) {
@@ -221,6 +226,12 @@ pub fn Play.start_pouring(edit self) {
 }
 
 pub fn Play.pour_for(edit self, seconds: F64) {
+  // No water comes unless the player has asked for it.
+  claim if old @pouring == :idle { identical(self, old self) }
+
+  // Anansi doesn't stop while the pot could hold more.
+  claim if old @pouring != :idle and @mend.water < @mend.holds() { @pouring == :filling }
+
   if @pouring == :idle { return }
   @mend.pour(
     (seconds * rows_poured_a_second * F64(steps_per_row)).to_int_clamped(0, rows * steps_per_row)

@@ -44,6 +44,11 @@ pub fn Shelf.keep(edit self, game: Play) {
       }
   }
 
+  // It adds no shard or water that the mend doesn't have.
+  claim @repairs.get(name) is some(kept)
+    and kept.water <= max(earlier.water, game.mend.water)
+    and every shard in kept.seated { earlier.seated.has(shard) or game.mend.seated[shard] }
+
   // None of it goes to another break, or another pot.
   claim if earlier.seed != game.seed { @repairs.get(name) == earlier }
   claim every other, repair in old @repairs { other == name or @repairs.get(other) == repair }
@@ -74,6 +79,10 @@ pub fn Shelf.resume(self, pot: Pot) -> Play {
 
 // Brings a mend up to date with what other tabs have saved, which may be a new break.
 pub fn Shelf.catch_up(self, edit game: Play) {
+  // Only a new break takes anything from the mend.
+  claim game.mend.goes_on_from(old game.mend)
+    or (@repairs.get((old game).pot.name) is some(saved) and saved.seed != old game.seed)
+
   repair = @repairs.get(game.pot.name) else return
   if repair.seed == game.seed {
     game.replay(repair.seated, max(repair.water, game.mend.water) - game.mend.water)

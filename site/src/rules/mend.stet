@@ -162,14 +162,19 @@ pub fn Mend.pour(edit self, steps: Size) {
   @water = min(@water + steps, @holds())
 }
 
-// No shard is left hanging in the air. This uses none of the helpers that `fit` does.
-pub proof fn seats_only_against_mended_clay(mend: Mend, shard: Int, at: Placement) {
-  require mend.is_loose(shard) and mend.fit(shard, at) == :seats
-  claim any patch in mend.fracture.shards[shard] {
+// No shard is left hanging in the air, and none is refused its place, whichever side its neighbor
+// is on. This uses none of the helpers that `fit` does.
+pub proof fn seats_just_against_mended_clay(mend: Mend, shard: Int, at: Placement) {
+  require mend.is_loose(shard)
+
+  spec touches_mended = any patch in mend.fracture.shards[shard] {
     any side: Side {
       patch.beside(side) is some(next) and mend.seated[mend.fracture.owner(next)]
     }
   }
+
+  claim (mend.fit(shard, at) == :seats)
+    == (touches_mended and at.rise == 0 and at.turn == 0 and at.twist == 0)
 }
 
 // A mend is never stuck, since the shard for its lowest hole will always seat there.
@@ -215,6 +220,9 @@ pub fn Mend.is_full(self) -> Bool {
   claim if result {
     every patch: Patch { @covers(patch) }
   }
+
+  // It's won once a pot with no hole has all the water that it holds.
+  claim result == (@lowest_hole() is none and @water == @holds())
 
   @water == rows * steps_per_row
 }
