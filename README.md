@@ -10,6 +10,21 @@ broken again in a new way.
 
 It's written in Stet, whose pages are experimental. It has only been tried in Chromium.
 
+## Questions for the owner
+
+- **Should the water rise to the inner lip of a hole?** It stops at the outer lip. Under the belly a
+  broken face slopes up toward the inside, so a stream starts up to about 12 mm above the pool that
+  feeds it. Filling to the inner lip would join them, but from outside the water would then seem to
+  stand above the hole.
+- **Is 2 pixels enough rocking on the smallest phone?** That's about the least that a small shard
+  moves there, when it's just off its height. The advice also says that it rocks. A wider rock on
+  small screens would be easier to see, but would say less about how far off the shard is.
+- **Should a save outlast a crash of the browser?** One that's killed can lose its last minute of
+  saves. Stet has a kind of storage that doesn't, but everyone's saves would have to be moved to it.
+- **Should an old save with a sliver be broken again?** About one break in 2,500 of the Pot of wisdom
+  had one, before breaks were checked. Such a mend is kept and can be finished, since breaking it
+  again would lose the player's work.
+
 ## How to play
 
 - **Drag a shard onto the ghost of the pot.** It rocks wherever its curve is wrong.
@@ -22,9 +37,10 @@ It's written in Stet, whose pages are experimental. It has only been tried in Ch
 - **Mend the leaks.** A leak is a missing shard whose place reaches down to the height of the lowest
   hole. The page says how many there are, and the water can't climb until they're all in.
 
-Every move has a button and a key, which the help lists. "Ask Anansi" hands you the shard for the
-lowest hole. The browser keeps each pot's seated shards and water. On a phone held sideways the
-controls are beside the pot, and the close-up is a scroll away.
+Every move has a button and a key. A button's tooltip names its key, and in a wide window the help
+lists them all. "Ask Anansi" hands you the shard for the lowest hole. The browser keeps each pot's
+seated shards and water. On a phone held sideways the controls are beside the pot, and the close-up
+is a scroll away.
 
 ## The rules, and what's proved
 
@@ -43,16 +59,17 @@ proofs are about calls that return, and don't rule out a panic.
 3. **A shard rocks visibly where its curve is wrong.**
    - Proved: the shard on the ghost is given a rock of at least 4 degrees if it's askew or at the
      wrong height, and none otherwise.
-   - Only tested: it's drawn tipping that far each way, every second. On the first breaks, that
-     moves each shard at least 3 pixels on a laptop, and 1 on the smallest phone. One shard's rocking
-     is measured on the page, with and without reduced motion.
+   - Only tested: finding the height at which it lies, and that it's drawn tipping that far each way,
+     every second. On the first breaks, that moves each shard at least 3 pixels on a laptop, and 1 on
+     the smallest phone. One shard's rocking is measured on the page, with and without reduced
+     motion.
 4. **Water never stands above the lowest hole that remains.**
-   - Proved, counting in rows. None is spilled until it reaches a hole or the rim, and a full pot
-     has no hole.
-   - Only tested: a later row is higher on these three pots, and the water and the holes are drawn
-     at their rows. The water's pixels are read from the side and from above, through whole mends.
-     Only running water is drawn any higher: Anansi's jet, and a stream as it crosses a leak's
-     sloping broken face.
+   - Proved, counting in rows. None is spilled until it reaches a hole or the rim, and Anansi doesn't
+     stop before then. A pot counts as full just when it has no hole and can hold no more.
+   - Only tested: the water climbs as he pours, a later row is higher on these three pots, and the
+     water and the holes are drawn at their rows. The water's pixels are read from the side and from
+     above, through whole mends. Only running water is drawn any higher: Anansi's jet, and a stream
+     as it crosses a leak's sloping broken face.
 5. **A mend can't get stuck.**
    - Proved: the shard for the lowest hole will always seat in its place, and it's the one that
      Anansi hands over.
@@ -63,18 +80,21 @@ proofs are about calls that return, and don't rule out a panic.
    - Only tested: the page gives this count, and the streams leave the wall at the bottom of each
      leak and never pass through mended clay.
 7. **A seated shard stays seated, and water stays in the pot.**
-   - Proved of every move. What's put in a save has all of the mend's shards and water, and loses
-     nothing that was saved of the same break or of another pot.
-   - Only tested: the page saves as it goes, even during a pour, a save comes back as it was left,
-     and "Break it again" asks before it throws a mend away. A save is replayed through the rules,
-     so a forged one can't hang a shard in the air or hold water over a hole.
+   - Proved of every move, and of catching up with another tab, until the pot is broken again.
+   - Proved: a save adds just the mend's shards and water, unless another tab has broken that pot
+     again, when it adds none. It takes nothing from what was saved. Only breaking a pot again does
+     that, and only if the player agrees or this tab's mend has no shard in.
+   - Only tested: the page saves as it goes, even during a pour, and a save comes back as it was
+     left. A tab takes in the others' work, and does so before it decides whether to ask. A save is
+     replayed through the rules, so a forged one can't hang a shard in the air or hold water over a
+     hole.
 
 The rest of the drawing, the advice, the figures and the controls are only tested. That includes the
 clues of a shard's wall and the ghost's bands. Generated moves are compared with a plain model, and
 the page tests mend a whole pot by dragging, and read back pixels and numbers. In 16 windows, from
 320 by 568 and 568 by 320 up, tests check that the stage, the advice, a proverb and every move's
-button are in view, and that nothing overlaps. No test checks how the sounds sound, or how the
-scenery looks.
+button are in view, that nothing overlaps, and that each dialog opens at its heading. No test checks
+how the sounds sound, or how the scenery looks.
 
 ## Choices that the brief left open
 
@@ -91,7 +111,6 @@ scenery looks.
 - A regained proverb shows for six seconds, on a line of its own under the stage. If several come
   together they take turns, even if you go on to another pot. The list keeps them all.
 - A seated shard can't be taken off, and water can't be emptied, except by breaking the pot again.
-- A saved mend keeps its break, even the rare one with a sliver from before breaks were checked.
 - All of a browser's tabs share one mend of each pot, and each shows the others' shards, water and
   new breaks as they come. Each tab has its own hand and its own choice of pot.
 - Breaking a pot again asks first, unless no shard has been seated.
