@@ -10,21 +10,6 @@ broken again in a new way.
 
 It's written in Stet, whose pages are experimental. It has only been tried in Chromium.
 
-## Questions for the owner
-
-- **Should the water rise to the inner lip of a hole?** It stops at the outer lip. Under the belly a
-  broken face slopes up toward the inside, so a stream starts up to about 12 mm above the pool that
-  feeds it. Filling to the inner lip would join them, but from outside the water would then seem to
-  stand above the hole.
-- **Is 2 pixels enough rocking on the smallest phone?** That's about the least that a small shard
-  moves there, when it's just off its height. The advice also says that it rocks. A wider rock on
-  small screens would be easier to see, but would say less about how far off the shard is.
-- **Should a save outlast a crash of the browser?** One that's killed can lose its last minute of
-  saves. Stet has a kind of storage that doesn't, but everyone's saves would have to be moved to it.
-- **Should an old save with a sliver be broken again?** About one break in 2,500 of the Pot of wisdom
-  had one, before breaks were checked. Such a mend is kept and can be finished, since breaking it
-  again would lose the player's work.
-
 ## How to play
 
 - **Drag a shard onto the ghost of the pot.** It rocks wherever its curve is wrong.
@@ -41,6 +26,33 @@ Every move has a button and a key. A button's tooltip names its key, and in a wi
 lists them all. "Ask Anansi" hands you the shard for the lowest hole. The browser keeps each pot's
 seated shards and water. On a phone held sideways the controls are beside the pot, and the close-up
 is a scroll away.
+
+## Anansi's wager
+
+The wager takes a good eye, and can be lost. "Take the wager" breaks the pot afresh, and gives you
+threads of silk: 3 for the Water pot, 4 for the Palm-wine jar and 5 for the Pot of wisdom. "Break it
+again" and "Play again" give ordinary mends.
+
+- **Call each shard's height,** once, before it goes on the ghost. Two marks, under rows 30 and 45,
+  divide the ghost into Low, Middle and High, whose keys are 1, 2 and 3. A call is right if at least
+  a quarter of the shard's patches lie in that zone. Until then the shard is shown large, with no
+  figures, and you can turn it or put it down. Right or wrong, you're told its zones.
+- **Fit it by eye.** The advice says only "It rocks." or "It lies still.", the ghost has no figures,
+  and letting go never presses a shard in.
+- **Fill the pot to win.** You score the threads that are left, and each pot keeps its best score.
+- **A cost that's more than you have loses the wager,** for good. With no threads it's still on. The
+  move that loses it still happens, and the mend goes on as an ordinary one.
+
+| Move | Threads |
+|-|-|
+| A wrong call | Costs 1 |
+| A press that fails | Costs 1. Pressing again with nothing moved is free |
+| Asking Anansi | Costs 2, and his shard counts as called. Asking again for that shard is free |
+| Pouring | Free. The two lower proverbs each earn 1 when the water reaches them |
+
+A wager is saved with its mend, and shared between tabs. While it's on, your threads are exactly
+those you began with, plus those earned, less those spent. No reload, change of pot or second tab
+gives one back, counts one twice, lets you call a shard again or revives a lost wager.
 
 ## The rules, and what's proved
 
@@ -113,7 +125,15 @@ how the sounds sound, or how the scenery looks.
 - A seated shard can't be taken off, and water can't be emptied, except by breaking the pot again.
 - All of a browser's tabs share one mend of each pot, and each shows the others' shards, water and
   new breaks as they come. Each tab has its own hand and its own choice of pot.
-- Breaking a pot again asks first, unless no shard has been seated.
+- Breaking a pot again, for a wager or not, asks first unless no shard has been seated or called.
+
+The owner has settled these four:
+
+- Water stops at a hole's outer lip. Under the belly a stream can then start about 12 mm above its
+  pool, but from outside the water never seems to stand above the hole.
+- Two pixels of rocking is enough. That's about the least that a shard moves on the smallest phone.
+- Saves stay in the browser's ordinary storage, though one that's killed can lose its last minute.
+- An old save with a sliver is kept, and can be finished.
 
 ## The code
 
