@@ -1,11 +1,12 @@
 import json { Json }
 import ./shape { Shape }
 
-// `loose_shards` leaves out the foot, which lands upright and is where each mend begins.
-pub table Pot | title: Str      | loose_shards: Int {
-  water       | "Water pot"     | 10
-  wine        | "Palm-wine jar" | 16
-  wisdom      | "Pot of wisdom" | 24
+// `loose_shards` leaves out the foot, which lands upright and is where each mend begins. A wager
+// begins with `stake` threads.
+pub table Pot | title: Str      | loose_shards: Int | stake: Int {
+  water       | "Water pot"     | 10                | 3
+  wine        | "Palm-wine jar" | 16                | 4
+  wisdom      | "Pot of wisdom" | 24                | 5
 }
 
 Pot is Json

@@ -22,5 +22,18 @@ pub fn Zone.is_right_for(self, patches: [Patch]) -> Bool {
 
 // No shard costs a thread whatever the player calls.
 pub proof fn some_call_is_right(patches: [Patch]) {
-  claim any zone: Zone { zone.is_right_for(patches) }
+  claim Zone.low.is_right_for(patches)
+    or Zone.middle.is_right_for(patches)
+    or Zone.high.is_right_for(patches)
+
+  zones_share_out(patches)
+}
+
+proof fn zones_share_out(patches: [Patch]) {
+  claim patches.size
+    == patches.count(patch => patch.row <= 29)
+      + patches.count(patch => 30 <= patch.row <= 44)
+      + patches.count(patch => patch.row >= 45)
+
+  if patches.size > 0 { zones_share_out(patches[1..]) }
 }
