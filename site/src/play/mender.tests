@@ -2,15 +2,49 @@
 import random
 import ../render/surface { Spot }
 import ../rules/pots { Pot }
+import ../rules/zones { Zone }
 import ./play { Play }
 
-// Lays a shard upright in its own place, and presses it.
-pub fn try_to_seat(edit game: Play, shard: Int) -> Bool {
+// The threads of a wager that hasn't been lost.
+pub fn threads_of(game: Play) -> Int? {
+  wager = try game.wager
+  if wager.is_lost() { none } else { wager.threads() }
+}
+
+// The zone that has the most of a shard is a right call, and the one that has the least is wrong.
+pub fn zone_of(game: Play, shard: Int, is_right: Bool = true) -> Zone {
+  patches = game.mend.fracture.shards[shard]
+  zones = Zone.all.sorted_by(zone => patches.count(patch => zone.bottom <= patch.row < zone.top))
+  zones[if is_right { 2 } else { 0 }]
+}
+
+pub fn miscall(edit game: Play, shard: Int) {
+  game.pick_up(shard)
+  game.call(zone_of(game, shard, is_right: false))
+}
+
+// Lays a shard upright at its height, this many columns from its place. In a wager it's called
+// first.
+pub fn lay(edit game: Play, shard: Int, aside: F64 = 0.0) {
   middle = game.models[shard].middle
   game.pick_up(shard)
+  game.call(zone_of(game, shard))
   game.spin(-game.twists[shard])
-  game.move_to(:laid(Spot { row: middle.row, column: middle.column - game.facing }))
+  game.move_to(:laid(Spot { row: middle.row, column: middle.column + aside - game.facing }))
+}
+
+pub fn try_to_seat(edit game: Play, shard: Int) -> Bool {
+  lay(edit game, shard)
   game.press()
+}
+
+pub fn lowest_shard(game: Play) -> Int {
+  game.mend.fracture.owner(game.mend.lowest_hole() else panic("the pot is whole"))
+}
+
+// Seats the lowest shards, until the pot would hold water up to this row.
+pub fn mend_to(edit game: Play, row: Int) {
+  while game.mend.holds() < 100 * row { expect try_to_seat(edit game, lowest_shard(game)) }
 }
 
 pub fn spill(edit game: Play) {

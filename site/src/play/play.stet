@@ -9,6 +9,8 @@ import ../rules/fracture { Fracture, foot }
 import ../rules/grid { columns, rows }
 import ../rules/mend { Fit, Mend, steps_per_row }
 import ../rules/pots { Pot }
+import ../rules/wager { Entry, Wager, worth }
+import ../rules/zones { Zone }
 import ./aim { lowest_row }
 
 // No hand is exact, so a shard slides by itself over this many rows or columns to where it fits.
@@ -32,7 +34,7 @@ pub data Hand { shard: Int, place: Place }
 
 // `scattered` has the shards in the order that they lie on the ground, and `facing` is the column
 // of the pot that's toward the viewer. `has_just_seated` lasts until the player takes another shard
-// or pours again.
+// or pours again. `failed_press` is where a wager's last press failed, until the shard moves.
 pub type Play {
   pub readonly pot: Pot,
   pub readonly seed: Int,
@@ -44,6 +46,8 @@ pub type Play {
   pub readonly hand: Hand? = none,
   pub readonly pouring: Pouring = :idle,
   pub readonly has_just_seated: Bool = false,
+  pub readonly wager: Wager? = none,
+  failed_press: (Int, Placement)? = none,
 }
   // No move unseats a shard, lowers the water or changes the pot.
   claim every method {
@@ -52,18 +56,25 @@ pub type Play {
   // Only a press seats a shard, and only pouring adds water.
   claim every method except [press, replay] { @mend.seated == old @mend.seated }
   claim every method except [pour_for, replay] { @mend.water == old @mend.water }
+  // No move drops a wager, strikes out a cost or a call, or revives a wager that's lost.
+  claim every method {
+    if old @wager is some(earlier) { @wager is some(later) and later.goes_on_from(earlier) }
+  }
+  // Every other move is free.
+  claim every pub method except [call, press, hint] { identical(@wager, old @wager) }
   // Every shard but the foot has a place on the ground.
   claim every shard in 1..@mend.seated.size { @scattered.has(shard) }
   // A shard is never both in the hand and on the pot.
   claim if @hand is some(hand) { @mend.is_loose(hand.shard) }
 
 // Breaks a pot afresh, by this seed or one soon after it.
-pub fn Play.dropped(pot: Pot, first_seed: Int) -> Play {
+pub fn Play.dropped(pot: Pot, first_seed: Int, is_wager: Bool = false) -> Play {
   // No shard is a sliver.
   claim every patches in result.mend.fracture.shards { patches.size >= 60 }
+  claim result.wager == (if is_wager { some(Wager(pot)) } else { none })
 
   (seed, fracture) = shatter_fairly(pot.shape(), pot.loose_shards, first_seed)
-  Play.from_pieces(pot, seed, fracture)
+  Play { ..Play.from_pieces(pot, seed, fracture), wager: if is_wager { Wager(pot) } else { none } }
 }
 
 // Breaks a pot just as it broke before, even if that was saved with a sliver.
@@ -121,17 +132,62 @@ spec fn has_only_seated(before: Mend, after: Mend, shards: [Int]) -> Bool {
 }
 
 pub fn Play.is_begun(self) -> Bool {
-  // A mend that isn't begun is thrown away unasked, so it has no shard in but the foot.
-  claim result == any shard in 1..@mend.seated.size { @mend.seated[shard] }
+  // A mend that isn't begun is thrown away unasked, so no shard of it has been seated or called.
+  claim result == any shard in 1..@mend.seated.size { @mend.seated[shard] or @has_called(shard) }
 
-  @mend.seated[foot + 1..].has(true)
+  List
+    .filled_by(@mend.seated.size, shard => shard)
+    .any(shard => shard != foot and (@mend.seated[shard] or @has_called(shard)))
 }
 
-// Lays a loose shard halfway up the ghost. Any other that was in the hand goes back to the ground.
+// A wager is on until it's lost, or the water reaches the rim.
+pub fn Play.is_wagering(self) -> Bool {
+  @wager is some(wager) and not wager.is_lost() and not @mend.is_full()
+}
+
+fn Play.has_called(self, shard: Int) -> Bool { @wager is some(wager) and wager.has_called(shard) }
+
+// Whether the shard in the hand has to be called before it goes on the ghost.
+pub fn Play.awaits_call(self) -> Bool {
+  @hand is some(hand) and @is_wagering() and not @has_called(hand.shard)
+}
+
+fn Play.enter(edit self, entry: Entry) {
+  if edit @wager is some(wager) { wager.enter(entry) }
+}
+
+// A wager that was on has paid this many threads, or been lost for want of them. No other pays.
+spec fn Play.has_paid(self, cost: Int, before: Play) -> Bool {
+  if before.is_wagering() and before.wager is some(earlier) {
+    @wager is some(later) and later.is_changed_by(-cost, earlier)
+  } else {
+    identical(@wager, before.wager)
+  }
+}
+
+// Calls the height of the shard in the hand, which then goes on the ghost.
+pub fn Play.call(edit self, zone: Zone) {
+  claim if old @awaits_call() and old @hand is some(hand) {
+    @has_paid(if zone.is_right_for(@mend.fracture.shards[hand.shard]) { 0 } else { 1 }, old self)
+  } else {
+    identical(self, old self)
+  }
+
+  claim not @awaits_call() and identical(@hand, old @hand)
+
+  if not @awaits_call() { return }
+  shard = @hand?.shard else return
+  is_right = zone.is_right_for(@mend.fracture.shards[shard])
+  @enter(if is_right { :right_call(shard) } else { :wrong_call(shard) })
+}
+
+// Lays a loose shard halfway up the ghost, or holds it ready to go there once it's called. Any
+// other that was in the hand goes back to the ground.
 pub fn Play.pick_up(edit self, shard: Int) {
   if not @mend.is_loose(shard) { return }
   @hand = Hand { shard, place: :laid(Spot { row: F64(rows / 2), column: 0.0 }) }
   @has_just_seated = false
+  @notice_move()
 }
 
 pub fn Play.pick_next(edit self) {
@@ -145,17 +201,43 @@ pub fn Play.pick_next(edit self) {
 pub fn Play.hint(edit self) {
   claim if @mend.lowest_hole() is some(hole) { @hand?.shard == @mend.fracture.owner(hole) }
 
+  // In a wager it counts as called, and is paid for once.
+  claim @has_paid(old @hint_cost(), old self) and @hint_cost() == 0 and not @awaits_call()
+
   hole = @mend.lowest_hole() else return
   shard = @mend.fracture.owner(hole)
+  @enter(:favor(shard))
   if @hand?.shard != shard { @pick_up(shard) }
   aside = if @hand?.place is some(:laid(spot)) { spot.column } else { 0.0 }
   @facing = @models[shard].middle.column - aside
+  @notice_move()
 }
 
-pub fn Play.put_down(edit self) { @hand = none }
+pub fn Play.hint_cost(self) -> Int {
+  claim result
+    == if @is_wagering()
+        and @wager is some(wager)
+        and @mend.lowest_hole() is some(hole)
+        and not wager.has(:favor(@mend.fracture.owner(hole))) {
+          2
+        } else {
+          0
+        }
+
+  (some(wager), some(hole)) = (@wager, @mend.lowest_hole()) else return 0
+  favor = Entry.favor(@mend.fracture.owner(hole))
+  if wager.is_lost() or wager.has(favor) { 0 } else { -worth(favor) }
+}
+
+pub fn Play.put_down(edit self) {
+  @hand = none
+  @notice_move()
+}
 
 pub fn Play.move_to(edit self, place: Place) {
+  if @awaits_call() { return }
   if edit @hand is some(hand) { hand.place = place }
+  @notice_move()
 }
 
 pub fn Play.slide(edit self, rise: F64) {
@@ -167,22 +249,39 @@ pub fn Play.slide(edit self, rise: F64) {
 pub fn Play.spin(edit self, twelfths: Int) {
   shard = @hand?.shard else return
   @twists[shard] = (@twists[shard] + twelfths).floor_mod(twist_steps)
+  @notice_move()
 }
 
 // Moves the near side of the pot to the right.
-pub fn Play.turn_pot(edit self, by_columns: F64) { @facing -= by_columns }
+pub fn Play.turn_pot(edit self, by_columns: F64) {
+  @facing -= by_columns
+  @notice_move()
+}
+
+fn Play.notice_move(edit self) {
+  if not @is_unmoved() { @failed_press = none }
+}
+
+// Whether the shard in the hand is lying just where its press failed.
+fn Play.is_unmoved(self) -> Bool {
+  @failed_press is some((shard, at))
+    and @trial() is some(tried)
+    and tried.shard == shard
+    and tried.at == at
+}
 
 // The shard that's on the ghost, and where it has come to rest.
 pub data Trial { shard: Int, at: Placement, fit: Fit }
 
 pub fn Play.trial(self) -> Trial? {
-  claim (result is not none) == (@hand?.place is some(:laid(_)))
+  claim (result is not none) == (@hand?.place is some(:laid(_)) and not @awaits_call())
   claim if result is some(tried) {
     @hand?.shard == tried.shard
       and tried.at.twist == @twists[tried.shard]
       and tried.fit == @mend.fit(tried.shard, tried.at)
   }
 
+  if @awaits_call() { return none }
   Hand { shard, place: :laid(spot) } = try @hand else return none
   middle = @models[shard].middle
   rise = (spot.row - middle.row).round().to_int_clamped()
@@ -201,17 +300,32 @@ pub fn Play.trial(self) -> Trial? {
   Trial { shard, at, fit: @mend.fit(shard, at) }
 }
 
-// Returns whether the shard in the hand seated.
-pub fn Play.press(edit self) -> Bool {
+// Returns whether the shard in the hand seated. A random `stamp` tells this press from another
+// tab's.
+pub fn Play.press(edit self, stamp: Int = 0) -> Bool {
   // It seats just when the trial said that it would, and no other shard does.
   claim result == ((old self).trial()?.fit == some(:seats))
   claim every shard in 0..@mend.seated.size {
     @mend.seated[shard] == ((old @mend).seated[shard] or (result and (old @hand)?.shard == shard))
   }
 
+  // In a wager, a press that fails on the ghost costs a thread, unless it's the last one over
+  // again.
+  spec has_failed = not result and (old self).trial() is not none
+  claim @has_paid(if has_failed and not old @is_unmoved() { 1 } else { 0 }, old self)
+  claim if has_failed and @is_wagering() { @is_unmoved() }
+
   tried = @trial() else return false
-  if not @mend.press(tried.shard, tried.at) { return false }
-  @hand = none
+  if not @mend.press(tried.shard, tried.at) {
+    if @wager is some(wager) and not @is_unmoved() {
+      @enter(wager.new_press(stamp))
+      @failed_press = (tried.shard, tried.at)
+    }
+
+    return false
+  }
+
+  @put_down()
   @has_just_seated = true
   true
 }
