@@ -1,4 +1,4 @@
-// What each move costs in a wager.
+// What each move costs or earns in a wager.
 import ../render/space { Point }
 import ../rules/pots { Pot }
 import ./mender { lay, lowest_shard, mend_to, miscall, spill, threads_of, try_to_seat, zone_of }
@@ -108,5 +108,41 @@ test "the call that loses the wager still lays its shard, and no more are called
   expect game.trial()?.shard == 5
   mend_to(edit game, 60)
   spill(edit game)
-  expect game.mend.is_full() and threads_of(game) is none
+  expect game.mend.is_full() and threads_of(game) is none and game.score() is none
+}
+
+test "a proverb earns its thread just as the water reaches it, and only once" {
+  var game = wager_on(:water)
+  mend_to(edit game, 60)
+  game.start_pouring()
+  while game.is_wagering() {
+    expect game.score() is none
+    game.pour_for(1.0 / 12.0)
+    expect threads_of(game) == 3 + [2000, 4000].count(level => game.mend.water >= level)
+  }
+
+  spill(edit game)
+  expect game.score() == 5
+}
+
+test "a wager that came down to no threads can earn more, and be won with them or without" {
+  var game = wager_on(:water)
+  for shard in 1..=3 { miscall(edit game, shard) }
+  mend_to(edit game, 40)
+  spill(edit game)
+  expect threads_of(game) == 2 and game.score() is none
+  asks = each(false, true)
+  if asks { game.hint() }
+  mend_to(edit game, 60)
+  spill(edit game)
+  expect game.score() == (if asks { 0 } else { 2 })
+}
+
+test "an ordinary mend has no calls, no costs and no score" {
+  var game = Play(:water, 1)
+  game.hint()
+  expect game.hint_cost() == 0 and not game.awaits_call() and not game.press()
+  mend_to(edit game, 60)
+  spill(edit game)
+  expect game.wager is none and game.score() is none
 }

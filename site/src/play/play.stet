@@ -12,6 +12,7 @@ import ../rules/pots { Pot }
 import ../rules/wager { Entry, Wager, worth }
 import ../rules/zones { Zone }
 import ./aim { lowest_row }
+import ./proverbs { proverb_row }
 
 // No hand is exact, so a shard slides by itself over this many rows or columns to where it fits.
 const slack_rows = 2
@@ -61,7 +62,7 @@ pub type Play {
     if old @wager is some(earlier) { @wager is some(later) and later.goes_on_from(earlier) }
   }
   // Every other move is free.
-  claim every pub method except [call, press, hint] { identical(@wager, old @wager) }
+  claim every pub method except [call, press, hint, pour_for, replay] { identical(@wager, old @wager) }
   // Every shard but the foot has a place on the ground.
   claim every shard in 1..@mend.seated.size { @scattered.has(shard) }
   // A shard is never both in the hand and on the pot.
@@ -112,6 +113,7 @@ pub fn Play.replay(edit self, seated: [Int], water: Int) {
   press_all(edit @mend, seated)
   @mend.pour(water.clamp(0, rows * steps_per_row))
   if @hand is some(hand) and not @mend.is_loose(hand.shard) { @hand = none }
+  @earn_threads()
 }
 
 // A shard may need a later one for its neighbor, so they're all tried once for each.
@@ -346,14 +348,36 @@ pub fn Play.pour_for(edit self, seconds: F64) {
   // Anansi doesn't stop while the pot could hold more.
   claim if old @pouring != :idle and @mend.water < @mend.holds() { @pouring == :filling }
 
+  // Pouring is free, and each of the two lower proverbs earns one thread when the water reaches it.
+  claim if old @pouring != :idle and old @is_wagering() and old @wager is some(earlier) {
+    spec first = if @mend.water >= 20 * steps_per_row and not earlier.has(:first_proverb) { 1 } else { 0 }
+    spec second = if @mend.water >= 40 * steps_per_row and not earlier.has(:second_proverb) { 1 } else { 0 }
+    @has_paid(-first - second, old self)
+  }
+
   if @pouring == :idle { return }
   @mend.pour(
     (seconds * rows_poured_a_second * F64(steps_per_row)).to_int_clamped(0, rows * steps_per_row)
   )
+  @earn_threads()
   @pouring = match @pouring {
     _ if @mend.water < @mend.holds() => :filling
     :spilling(so_far) if so_far >= seconds_of_spill => :idle
     :spilling(so_far) => :spilling(so_far + seconds)
     else => :spilling(0.0)
   }
+}
+
+fn Play.earn_threads(edit self) {
+  if @mend.water >= proverb_row(0) * steps_per_row { @enter(:first_proverb) }
+  if @mend.water >= proverb_row(1) * steps_per_row { @enter(:second_proverb) }
+}
+
+// The threads that were left when the wager was won.
+pub fn Play.score(self) -> Int? {
+  claim (result is not none) == (@mend.is_full() and @wager is some(wager) and not wager.is_lost())
+  claim if result is some(score) { score >= 0 and @wager is some(wager) and score == wager.threads() }
+
+  wager = try @wager
+  if @mend.is_full() and not wager.is_lost() { wager.threads() } else { none }
 }

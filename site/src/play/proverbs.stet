@@ -23,6 +23,8 @@ table sayings(pot: Pot) -> [Str; 3] {
 }
 
 // They lie a third of the way up the wall, two thirds, and at the rim.
+pub fn proverb_row(number: Int) -> Int { rows * (number + 1) / 3 }
+
 pub fn proverbs_in(pot: Pot) -> List<Proverb> {
-  List.filled_by(3, i => Proverb { row: rows * (i + 1) / 3, words: sayings(pot)[i] })
+  List.filled_by(3, i => Proverb { row: proverb_row(i), words: sayings(pot)[i] })
 }
