@@ -9,7 +9,7 @@ import ../rules/fracture { Fracture, foot }
 import ../rules/grid { columns, rows }
 import ../rules/mend { Fit, Mend, steps_per_row }
 import ../rules/pots { Pot }
-import ../rules/wager { Entry, Wager, worth }
+import ../rules/wager { Entry, Ledger, Wager, worth }
 import ../rules/zones { Zone }
 import ./aim { lowest_row }
 import ./proverbs { proverb_row }
@@ -102,13 +102,26 @@ fn Play.from_pieces(pot: Pot, seed: Int, take fracture: Fracture) -> Play {
   }
 }
 
-pub fn Play.replay(edit self, seated: [Int], water: Int) {
+pub fn Play.replay(edit self, seated: [Int], water: Int, ledger: Ledger? = none) {
   // It adds nothing that wasn't asked for.
   claim every shard in 0..@mend.seated.size {
     @mend.seated[shard] == (old @mend).seated[shard] or seated.has(shard)
   }
 
   claim @mend.water <= old @mend.water + max(water, 0)
+
+  // A saved wager comes back with all of its costs and calls, or else lost.
+  claim if ledger is some(saved) {
+    @wager is some(wager) and (wager.is_lost() or wager.ledger.has_all_of(saved))
+  }
+
+  claim if ledger is none and old @wager is none { @wager is none }
+
+  if ledger is some(saved) {
+    var wager = @wager else Wager(@pot)
+    wager.take_in(saved)
+    @wager = wager
+  }
 
   press_all(edit @mend, seated)
   @mend.pour(water.clamp(0, rows * steps_per_row))

@@ -2,17 +2,28 @@
 // rules, so a save that's been tampered with can't break them.
 import json { Json }
 import ../rules/pots { Pot }
+import ../rules/wager { Ledger }
 import ./play { Play }
 
 // Each pot breaks in the same way for everyone, the first time.
 const first_seed = 1
 
-data Repair { seed: Int, seated: List<Int> = [], water: Int = 0 }
+data Repair { seed: Int, seated: List<Int> = [], water: Int = 0, wager: Ledger? = none }
 Repair is Json
 
-// `repairs` has one for each pot that's been tried, by its name.
-pub type Shelf { pub readonly chosen: Pot = :water, repairs: Map<Text, Repair> = Map() }
-  // Whichever tab saves, and however old its mend is, no pot loses its break, a shard or any water.
+// `repairs` has one for each pot that's been tried, by its name, and `scores` has the best wager
+// that's been won on each.
+pub type Shelf {
+  pub readonly chosen: Pot = :water,
+  repairs: Map<Text, Repair> = Map(),
+  scores: Map<Text, Int> = Map(),
+}
+  // A best score outlasts everything, and gives way only to a higher one.
+  claim every method {
+    every name, earlier in old @scores { @scores.get(name) is some(later) and later >= earlier }
+  }
+  // Whichever tab saves, and however old its mend is, no pot loses its break, a shard, any water or
+  // anything that has happened in its wager.
   claim every method except [forget] {
     every name, earlier in old @repairs {
       @repairs.get(name) is some(later) and later.goes_on_from(earlier)
@@ -25,6 +36,7 @@ spec fn Repair.goes_on_from(self, earlier: Repair) -> Bool {
   @seed == earlier.seed
     and @water >= earlier.water
     and every shard in earlier.seated { @seated.has(shard) }
+    and if earlier.wager is some(before) { @wager is some(after) and after.goes_on_from(before) }
 }
 
 pub fn Shelf.new() -> Shelf { Shelf {} }
@@ -44,6 +56,23 @@ pub fn Shelf.keep(edit self, game: Play) {
       }
   }
 
+  claim if earlier.seed == game.seed and game.wager is some(wager) {
+    @repairs.get(name)?.wager is some(kept) and kept.has_all_of(wager.ledger)
+  }
+
+  // A best score comes only from a win on that pot, which has paid all that the save has.
+  claim every other: Text {
+    @scores.get(other) == (old @scores).get(other)
+      or (other == name
+        and earlier.seed == game.seed
+        and @scores.get(name) == game.score()
+        and earlier.is_known_to(game))
+  }
+
+  claim if game.score() is some(score) and earlier.seed == game.seed and earlier.is_known_to(game) {
+    @best(game.pot) is some(best) and best >= score
+  }
+
   // It adds no shard or water that the mend doesn't have.
   claim @repairs.get(name) is some(kept)
     and kept.water <= max(earlier.water, game.mend.water)
@@ -60,7 +89,25 @@ pub fn Shelf.keep(edit self, game: Play) {
     shard => game.mend.seated[shard] and not repair.seated.has(shard)
   )
   repair.water = max(repair.water, game.mend.water)
+
+  wager = game.wager else return
+  if game.score() is some(score) and repair.is_known_to(game) {
+    edit best = @scores.get_or_insert(game.pot.name, score)
+    best = max(best, score)
+  }
+
+  var ledger = repair.wager else Ledger {}
+  ledger.add(wager.ledger)
+  repair.wager = ledger
 }
+
+// A tab that has missed a cost or a loss can't yet tell what it has won.
+fn Repair.is_known_to(self, game: Play) -> Bool {
+  saved = @wager else return true
+  game.wager is some(wager) and wager.ledger.has_all_of(saved)
+}
+
+pub fn Shelf.best(self, pot: Pot) -> Int? { @scores.get(pot.name) }
 
 // Throws a pot's mend away, to make room for a new break.
 pub fn Shelf.forget(edit self, pot: Pot) {
@@ -71,9 +118,16 @@ pub fn Shelf.forget(edit self, pot: Pot) {
 }
 
 pub fn Shelf.resume(self, pot: Pot) -> Play {
+  // A wager comes back with every cost and call, or else lost. An ordinary mend stays one.
+  claim if @repairs.get(pot.name)?.wager is some(saved) {
+    result.wager is some(wager) and (wager.is_lost() or wager.ledger.has_all_of(saved))
+  } else {
+    result.wager is none
+  }
+
   repair = @repairs.get(pot.name) else return Play.dropped(pot, first_seed)
   var game = Play(pot, repair.seed)
-  game.replay(repair.seated, repair.water)
+  game.replay(repair.seated, repair.water, ledger: repair.wager)
   game
 }
 
@@ -83,9 +137,22 @@ pub fn Shelf.catch_up(self, edit game: Play) {
   claim game.mend.goes_on_from(old game.mend)
     or (@repairs.get((old game).pot.name) is some(saved) and saved.seed != old game.seed)
 
+  // The wager takes in every other tab's costs and calls, and keeps its own.
+  claim if @repairs.get((old game).pot.name)?.wager is some(saved) {
+    game.wager is some(wager) and (wager.is_lost() or wager.ledger.has_all_of(saved))
+  }
+
+  claim if (old game).wager is some(earlier) and game.seed == old game.seed {
+    game.wager is some(later) and later.goes_on_from(earlier)
+  }
+
   repair = @repairs.get(game.pot.name) else return
   if repair.seed == game.seed {
-    game.replay(repair.seated, max(repair.water, game.mend.water) - game.mend.water)
+    game.replay(
+      repair.seated,
+      max(repair.water, game.mend.water) - game.mend.water,
+      ledger: repair.wager,
+    )
   } else {
     game = @resume(game.pot)
   }

@@ -1,4 +1,4 @@
-import ./mender { leaky_stages, try_to_seat }
+import ./mender { lay, leaky_stages, mend_to, miscall, spill, threads_of, try_to_seat }
 
 fn mended(shards: [Int], seed: Int = 1) -> Play {
   var game = Play(:water, seed)
@@ -103,4 +103,92 @@ test "a forged save can't hang a shard in the air, or hold water over a hole" {
   forged = `{"repairs": {"water": {"seed": 1, "seated": [1, -4, 99], "water": 999999}}}`
   game = json.decode<Shelf>(forged).resume(:water)
   expect game.mend.loose_count() == 10 and game.mend.water_row() == 13.0
+}
+
+fn wagered(seed: Int = 1) -> Play { Play.dropped(:water, seed, is_wager: true) }
+
+fn reloaded(game: Play) -> Play {
+  var kept = Shelf()
+  kept.keep(game)
+  json.decode<Shelf>(json.encode(kept)).resume(game.pot)
+}
+
+test "a save from before the wager opens as an ordinary mend" {
+  kept = json.decode<Shelf>(
+    `{"chosen":"water","repairs":{"water":{"seed":1,"seated":[4,8],"water":1400}}}`
+  )
+  game = kept.resume(:water)
+  expect game.mend.loose_count() == 8 and game.mend.water == 1400
+  expect game.wager is none and kept.best(:water) is none
+}
+
+test "a wager comes back with its calls and its threads, and a lost one stays lost" {
+  var game = wagered()
+  expect reloaded(game).is_wagering()
+  for shard in 1..=4 {
+    miscall(edit game, shard)
+    game = reloaded(game)
+    game.pick_up(shard)
+    expect not game.awaits_call()
+    expect threads_of(game) == (if shard < 4 { some(3 - shard) } else { none })
+  }
+
+  mend_to(edit game, 60)
+  spill(edit game)
+  expect reloaded(game).score() is none
+}
+
+test "a thread that was earned and then spent isn't earned again after a reload" {
+  var game = wagered()
+  for shard in 1..=3 { miscall(edit game, shard) }
+  mend_to(edit game, 20)
+  spill(edit game)
+  lay(edit game, 1, aside: 60.0)
+  expect threads_of(game) == 1 and not game.press()
+  game = reloaded(game)
+  spill(edit game)
+  expect threads_of(game) == 0
+}
+
+fn won_with(score: Int, seed: Int) -> Play {
+  var game = wagered(seed: seed)
+  for shard in 1..=5 - score { miscall(edit game, shard) }
+  mend_to(edit game, 60)
+  spill(edit game)
+  game
+}
+
+test "a pot's best score outlasts new breaks, and gives way only to a higher one" {
+  var kept = Shelf()
+  for seed, (score, best) in [(2, 2), (5, 5), (4, 5)] {
+    kept.forget(:water)
+    kept.keep(won_with(score, seed))
+    expect kept.best(:water) == best
+  }
+
+  kept.forget(:water)
+  kept.keep(Play(:water, 9))
+  expect Pot.all.map(pot => json.decode<Shelf>(json.encode(kept)).best(pot))
+    == [some(5), none, none]
+}
+
+test "a tab that fills the pot without hearing of another's costs scores only what's left" {
+  var kept = Shelf(), spender = wagered(), filler = won_with(5, 1)
+  (mistakes, best) = each((1, some(4)), (4, none))
+  for shard in 1..=mistakes { miscall(edit spender, shard) }
+  kept.keep(spender)
+  kept.keep(filler)
+  expect kept.best(:water) is none
+  kept.catch_up(edit filler)
+  kept.keep(filler)
+  expect kept.best(:water) == best
+}
+
+test "a shard that's waiting goes on the ghost when another tab calls it, or loses the wager" {
+  var kept = Shelf(), other = wagered(), game = wagered()
+  game.pick_up(each(1, 9))
+  for shard in 1..=4 { miscall(edit other, shard) }
+  kept.keep(other)
+  kept.catch_up(edit game)
+  expect game.trial() is not none
 }

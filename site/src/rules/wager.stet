@@ -31,6 +31,20 @@ pub spec fn Ledger.goes_on_from(self, earlier: Ledger) -> Bool {
     and every entry in earlier.entries { @entries.has(entry) }
 }
 
+// Adds whatever another ledger has that this one doesn't.
+pub fn Ledger.add(edit self, other: Ledger) {
+  claim @goes_on_from(old self) and @has_all_of(other)
+  claim every entry in @entries { (old @entries).has(entry) or other.entries.has(entry) }
+  claim @lost_by == old @lost_by or @lost_by == other.lost_by
+
+  @entries += other.entries.filter(entry => not @entries.has(entry))
+  if @lost_by is none { @lost_by = other.lost_by }
+}
+
+pub fn Ledger.has_all_of(self, other: Ledger) -> Bool {
+  (other.lost_by is none or @lost_by is not none) and other.entries.all(entry => @entries.has(entry))
+}
+
 pub type Wager { pub readonly stake: Int, pub readonly ledger: Ledger = Ledger {} }
   // The player is never in debt.
   claim @stake + @ledger.entries.sum(worth) >= 0
@@ -100,7 +114,7 @@ pub fn Wager.new_press(self, first_stamp: Int) -> Entry {
 
 // Enters whatever a save has that this wager doesn't.
 pub fn Wager.take_in(edit self, saved: Ledger) {
-  claim @is_lost() or (saved.lost_by is none and every entry in saved.entries { @has(entry) })
+  claim @is_lost() or @ledger.has_all_of(saved)
   claim every entry in @ledger.entries { (old self).has(entry) or saved.entries.has(entry) }
 
   for entry in saved.entries { @enter(entry) }
