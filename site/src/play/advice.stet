@@ -7,7 +7,13 @@ import ./play { Play, Trial }
 const plain_difference = 25_000
 
 pub fn advice_for(game: Play) -> Text {
+  // In a wager, it doesn't tell whether a shard will seat.
+  claim if game.is_wagering() and game.trial() is some(trial) {
+    result == (if trial.fit == :rocks { "It rocks." } else { "It lies still." })
+  }
+
   if game.trial() is some(trial) { return feel_of(game, trial) }
+  if game.awaits_call() { return "Call its height: Low, Middle or High." }
   if game.hand is not none { return "Carry it to the ghost of the pot." }
   if game.mend.is_full() {
     return "It holds to the rim. Anansi will share its wisdom this time."
@@ -25,8 +31,10 @@ pub fn advice_for(game: Play) -> Text {
 fn progress_of(game: Play) -> Text {
   match game.mend.loose_count() {
     0 => "The pot is whole, with 0 shards to go. Pour, and see if it holds."
-    _ if not game.is_begun() => "Anansi’s pot has fallen from the tree. Drag a thick shard onto its ghost, just above the foot."
-    loose => "Anansi’s silk holds it fast. {shards(loose)} to go."
+    loose if loose < game.pot.loose_shards => "Anansi’s silk holds it fast. {shards(loose)} to go."
+    _ if game.is_wagering() =>
+      "The wager is on. Take a thick shard, look it over, and call its height."
+    else => "Anansi’s pot has fallen from the tree. Drag a thick shard onto its ghost, just above the foot."
   }
 }
 
@@ -47,6 +55,10 @@ fn water_height(mend: Mend) -> Text {
 }
 
 fn feel_of(game: Play, trial: Trial) -> Text {
+  if game.is_wagering() {
+    return if trial.fit == :rocks { "It rocks." } else { "It lies still." }
+  }
+
   match trial.fit {
     :rocks => "It rocks. {why_it_rocks(game, trial)}"
     :overlaps => "It lies still at this height, but mended clay is in its way. Turn the pot."

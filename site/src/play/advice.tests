@@ -1,7 +1,7 @@
 import ../render/surface { Spot }
 import ../rules/grid { Patch, Side }
 import ../rules/pots { Pot }
-import ./mender { leaky_stages, try_to_seat }
+import ./mender { lay, leaky_stages, miscall, try_to_seat }
 
 // The advice when the water pot's shard that has this row is laid `rise` rows too high.
 fn advice_at(row: Int, rise: F64, twist: Int = 0) -> Text {
@@ -113,4 +113,21 @@ fn expect_announced(game: Play) {
   expect number_before("shard", game) == game.scattered.count(it => not game.mend.seated[it])
   leaks = if climbs_with(game, []) { none } else { some(needed_shards(game).size) }
   expect number_before("leak", game) == leaks
+}
+
+test "in a wager a shard only rocks or lies still, and the full advice comes back with a loss" {
+  var game = Play.dropped(:water, 1, is_wager: true)
+  expect advice_for(game).starts_with("The wager is on.")
+  game.pick_up(4)
+  expect advice_for(game) == "Call its height: Low, Middle or High."
+  for turn in 0..120 {
+    lay(edit game, 4, aside: F64(turn))
+    expect advice_for(game) == "It lies still."
+  }
+
+  game.spin(6)
+  expect advice_for(game) == "It rocks."
+  for shard in 5..=8 { miscall(edit game, shard) }
+  lay(edit game, 4)
+  expect advice_for(game).ends_with("Press it in!")
 }

@@ -62,7 +62,9 @@ pub type Play {
     if old @wager is some(earlier) { @wager is some(later) and later.goes_on_from(earlier) }
   }
   // Every other move is free.
-  claim every pub method except [call, press, hint, pour_for, replay] { identical(@wager, old @wager) }
+  claim every pub method except [call, press, hint, pour_for, replay] {
+    identical(@wager, old @wager)
+  }
   // Every shard but the foot has a place on the ground.
   claim every shard in 1..@mend.seated.size { @scattered.has(shard) }
   // A shard is never both in the hand and on the pot.
@@ -363,8 +365,18 @@ pub fn Play.pour_for(edit self, seconds: F64) {
 
   // Pouring is free, and each of the two lower proverbs earns one thread when the water reaches it.
   claim if old @pouring != :idle and old @is_wagering() and old @wager is some(earlier) {
-    spec first = if @mend.water >= 20 * steps_per_row and not earlier.has(:first_proverb) { 1 } else { 0 }
-    spec second = if @mend.water >= 40 * steps_per_row and not earlier.has(:second_proverb) { 1 } else { 0 }
+    spec first = if @mend.water >= 20 * steps_per_row and not earlier.has(:first_proverb) {
+      1
+    } else {
+      0
+    }
+
+    spec second = if @mend.water >= 40 * steps_per_row and not earlier.has(:second_proverb) {
+      1
+    } else {
+      0
+    }
+
     @has_paid(-first - second, old self)
   }
 
@@ -389,7 +401,9 @@ fn Play.earn_threads(edit self) {
 // The threads that were left when the wager was won.
 pub fn Play.score(self) -> Int? {
   claim (result is not none) == (@mend.is_full() and @wager is some(wager) and not wager.is_lost())
-  claim if result is some(score) { score >= 0 and @wager is some(wager) and score == wager.threads() }
+  claim if result is some(score) {
+    score >= 0 and @wager is some(wager) and score == wager.threads()
+  }
 
   wager = try @wager
   if @mend.is_full() and not wager.is_lost() { wager.threads() } else { none }
