@@ -12,16 +12,19 @@
   --faded: #bba69f;
   --gold: #f0bb55;
   --water: #7fd0f0;
+  --ember: #ffab88;
 }
 
 body { background: var(--night); }
 
 .game {
   --recital-height: 1.6rem;
+  --silk-height: 2.4rem;
   display: grid;
   grid-template:
     "header header" auto
-    "stage aside" minmax(17rem, 1fr)
+    "stage silk" var(--silk-height)
+    "stage aside" minmax(calc(17rem - var(--silk-height)), 1fr)
     "recital aside" var(--recital-height)
     "controls aside" auto
     / minmax(0, 1fr) 18.5rem;
@@ -47,6 +50,26 @@ h1 { margin: 0 auto 0 0; font-size: 1.6rem; white-space: nowrap; }
 #stage { cursor: grab; touch-action: none; user-select: none; }
 #stage:active { cursor: grabbing; }
 
+.silk {
+  grid-area: silk;
+  display: flex;
+  align-items: center;
+  gap: 0.5rem;
+  height: var(--silk-height);
+  padding-inline: 0.4rem;
+  background: var(--panel);
+  box-shadow: inset 0 -1px var(--rule);
+}
+
+/* A phone scrolls to reach the close-up, and the threads come too. */
+.silk.on { position: sticky; top: 0; z-index: 1; }
+.silk p { margin: 0; font-size: 0.8rem; line-height: 1.15; }
+.silk button { flex: none; height: 1.9rem; min-height: 0; padding-inline: 0.5rem; color: var(--gold); }
+.standing { flex: 1; display: flex; align-items: center; gap: 0.5rem; }
+.offer { color: var(--faded); }
+.threads { flex: none; color: var(--gold); font: 600 0.9rem/1 var(--font-heading); }
+.silk.lost .threads { color: var(--ember); }
+
 /* A proverb has a row to itself, so it covers nothing, and nothing moves when it comes or goes. */
 .recital { grid-area: recital; display: grid; place-content: end center; padding-inline: 0.4rem; }
 
@@ -58,10 +81,11 @@ h1 { margin: 0 auto 0 0; font-size: 1.6rem; white-space: nowrap; }
   text-wrap: balance;
 }
 
-.controls { grid-area: controls; padding: 0.1rem 1rem 0.8rem; }
+.controls { grid-area: controls; display: grid; padding: 0.1rem 1rem 0.8rem; }
 
 /* The advice has a fixed height, so that a longer sentence can't resize the stage during a drag. */
 .advice {
+  grid-area: 1 / 1;
   display: grid;
   place-content: center;
   height: 2.4em;
@@ -70,8 +94,14 @@ h1 { margin: 0 auto 0 0; font-size: 1.6rem; white-space: nowrap; }
   text-align: center;
 }
 
-.advice.rocks { color: #ffab88; }
+.advice.rocks { color: var(--ember); }
 .advice.seats { color: #a5e8b0; }
+
+.calls { grid-area: 1 / 1; display: flex; justify-content: center; align-items: center; gap: 0.4rem; }
+.calls button { flex: 0 1 9rem; height: 2.3rem; padding: 0; background: var(--cream); color: var(--night); touch-action: manipulation; }
+.calls button, .ask { flex-direction: column; gap: 0.1rem; line-height: 1; }
+.calls small, .ask small { color: inherit; font-size: 0.7rem; font-weight: 400; line-height: 1; }
+.ask small { color: var(--gold); }
 
 .moves { display: flex; flex-wrap: wrap; justify-content: center; align-items: end; gap: 0.6rem 1.1rem; }
 .moves button { min-width: 2.5rem; height: 2.5rem; touch-action: manipulation; }
@@ -139,11 +169,32 @@ dialog.help { width: 42rem; }
   #section { height: 8.5rem; }
 }
 
+/* Where there's room, a wager leaves its offer's corner and runs along under the stage. */
+@media (width > 54rem) and (height > 34rem) {
+  .game { --silk-height: 2.8rem; }
+
+  .game.has-wager {
+    grid-template:
+      "header header" auto
+      "stage aside" minmax(calc(17rem - var(--silk-height)), 1fr)
+      "silk aside" var(--silk-height)
+      "recital aside" var(--recital-height)
+      "controls aside" auto
+      / minmax(0, 1fr) 18.5rem;
+  }
+
+  .silk { padding-inline: 1rem; }
+  .has-wager .standing { gap: 1rem; }
+  .silk .news { font: 1.1rem/1.1 var(--font-heading); }
+  .threads { font-size: 1.3rem; }
+}
+
 @media (max-width: 54rem) {
   .game {
     grid-template:
       "header" auto
-      "stage" max(17rem, 100svh - 17.1rem - var(--recital-height))
+      "stage" calc(max(17rem, 100svh - 17.1rem - var(--recital-height)) - var(--silk-height))
+      "silk" var(--silk-height)
       "recital" var(--recital-height)
       "controls" auto
       "aside" auto
@@ -151,6 +202,7 @@ dialog.help { width: 42rem; }
     height: auto;
   }
 
+  .silk { grid-row-end: -1; }
   .controls { padding-inline: 0.4rem; }
   .advice, .recital p { font-size: 1rem; }
   aside { display: grid; grid-template-columns: repeat(auto-fit, minmax(18rem, 1fr)); }
@@ -162,6 +214,7 @@ dialog.help { width: 42rem; }
   .game > header .segmented { order: 1; width: 100%; }
   .segmented button { flex: 1; }
   h1 { font-size: 1.25rem; }
+  .has-wager .silk button span { display: none; }
   .moves { gap: 0.5rem; }
   .moves button { min-width: 2.3rem; }
   .moves .icon { width: 2.3rem; }
@@ -178,7 +231,8 @@ dialog.help { width: 42rem; }
   .game {
     grid-template:
       "header header" 2.8rem
-      "stage controls" max(12rem, 100svh - 3rem - var(--recital-height))
+      "stage silk" var(--silk-height)
+      "stage controls" calc(max(12rem, 100svh - 3rem - var(--recital-height)) - var(--silk-height))
       "recital controls" var(--recital-height)
       ". controls" minmax(0.2rem, auto)
       "aside aside" auto
@@ -191,10 +245,12 @@ dialog.help { width: 42rem; }
   .segmented button { flex: none; }
   h1 { font-size: clamp(1rem, 3vw, 1.4rem); }
 
-  .controls { display: grid; align-content: space-evenly; padding: 0 0.4rem; }
+  .silk { grid-row-end: -1; }
+  .has-wager .silk button span { display: none; }
+  .controls { align-content: space-evenly; padding: 0 0.4rem; }
   .advice, .recital p { font-size: 1rem; }
   .advice { height: 3.6em; }
-  .moves { gap: 0.5rem 1.5rem; }
+  .moves { gap: 0.2rem 1.5rem; }
   .moves .icon { width: 3.2rem; }
   .deeds { flex-wrap: wrap; justify-content: center; }
   .deeds button { padding-inline: 0.45rem; }

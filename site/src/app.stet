@@ -9,14 +9,15 @@ import ./views/header { Header }
 import ./views/help
 import ./views/inspector { Inspector }
 import ./views/progress { Progress }
+import ./views/silk { Silk }
 import ./views/stage { Stage }
 
 // Only a save may bring back a break unchecked, or seat shards that the player isn't pressing.
 claim never uses Play.new except [Shelf.resume]
 claim never uses Play.replay except [Shelf.resume, Shelf.catch_up]
 
-// No button throws a mend away unless the player has agreed, or it has no shard in yet.
-claim before game.break_again() { dialog.confirm returned true or Play.is_begun returned false }
+// No button throws a mend away unless the player has agreed, or no shard is seated or called.
+claim before game.break_again(_) { dialog.confirm returned true or Play.is_begun returned false }
 
 // Nothing else drops a pot, or takes one out of the save.
 claim never uses Play.dropped except [game.break_again, Shelf.resume]
@@ -30,10 +31,12 @@ view Page() {
 
   <main
     class="game dark"
+    class.has-wager={game.current.wager is not none}
     on.keydown={if @listener.press(event, @usable) is some(move) { game.make(move) }}
   >
     <Header/>
     <Stage key="{game.pot.name} {game.current.seed}"/>
+    <Silk/>
     <div class="recital" role="status">
       if game.recited is some(words) { <p>"“{words}”"</p> }
     </div>

@@ -75,7 +75,9 @@ fn is_on_stage(solid: Model, camera: Camera, stage: BoundingBox) -> Bool {
 }
 
 fn expect_playable_in(window: BoundingBox, ama: Player) {
-  for target in [css("#stage"), css(".advice")] + Move.all.map(move => "{move.label}") {
+  moves = Move.all.filter(move => move is not (:call_low | :call_middle | :call_high))
+  for target in [css("#stage"), css(".advice"), "Take the wager"]
+      + moves.map(move => "{move.label}") {
     expect is_within(ama.tab.bounding_box(target), window)
   }
 

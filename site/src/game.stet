@@ -44,7 +44,7 @@ pub fn choose(chosen: Pot) {
   save()
 }
 
-pub action ask_to_break() {
+pub action ask_to_break(is_wager: Bool = false) {
   skip if running
 
   // A tab that's been asleep may have missed another's saves.
@@ -54,17 +54,17 @@ pub action ask_to_break() {
   detail = "It will break in a new way, and this mend will be lost."
   if not @current.is_begun()
       or await dialog.confirm(
-        "Drop this pot again?",
+        if is_wager { "Drop this pot again, for a wager?" } else { "Drop this pot again?" },
         detail: detail,
         accept: "Drop it",
         is_destructive: true,
       ) {
-    break_again()
+    break_again(is_wager)
   }
 }
 
-fn break_again() {
-  dropped = Play.dropped(@pot, Random.below(1_000_000_000))
+fn break_again(is_wager: Bool) {
+  dropped = Play.dropped(@pot, Random.below(1_000_000_000), is_wager: is_wager)
   @saved.change(it => {
     it.forget(dropped.pot)
     it.keep(dropped)
@@ -87,18 +87,24 @@ pub table Move | label: Str           | keys: Str {
   pour         | "Pour water"         | "p"
   hint         | "Ask Anansi"         | "h"
   put_down     | "Put down"           | "escape"
+  call_low     | "Call it Low"        | "1"
+  call_middle  | "Call it Middle"     | "2"
+  call_high    | "Call it High"       | "3"
 }
 
 pub fn can_make(move: Move) -> Bool {
   match move {
     :next | :hint => not @current.mend.is_whole()
     :turn_left | :turn_right | :pour => true
-    else => @current.hand is not none
+    :call_low | :call_middle | :call_high => @current.awaits_call()
+    :slide_up | :slide_down | :press => @current.hand is not none and not @current.awaits_call()
+    :spin_left | :spin_right | :put_down => @current.hand is not none
   }
 }
 
 pub fn make(move: Move) {
   if not can_make(move) { return }
+  wager_before = copy @current.wager
   match move {
     :next => @current.pick_next()
     :spin_left => @current.spin(-1)
@@ -111,11 +117,16 @@ pub fn make(move: Move) {
     :pour => @current.start_pouring()
     :hint => @current.hint()
     :put_down => @current.put_down()
+    :call_low => @current.call(:low)
+    :call_middle => @current.call(:middle)
+    :call_high => @current.call(:high)
   }
+
+  if @current.wager != wager_before { save() }
 }
 
 fn press() {
-  if @current.press() {
+  if @current.press(stamp: Random.below(1_000_000_000)) {
     save()
     sound.clink(1.0 - F64(@current.mend.loose_count()) / F64(@pot.loose_shards))
   } else {
@@ -133,13 +144,13 @@ pub fn drag(held: Grip, event: PointerEvent, across: F64) {
   held.drag(edit @current, stage, Point { x: event.x, y: event.y }, across)
 }
 
-// A tap lays a shard on the ghost. After a drag, it seats if it can.
+// A tap lays a shard on the ghost. After a drag, it seats if it can, except in a wager.
 pub fn let_go(held: Grip, was_tap: Bool) {
   if was_tap and held is :from_ground(shard) {
     @current.pick_up(shard)
   } else {
     drop_carried()
-    if held != :pot { make(:press) }
+    if held != :pot and not @current.is_wagering() { make(:press) }
   }
 }
 

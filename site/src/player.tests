@@ -3,6 +3,7 @@ import json
 import test_tabs { BrowserTab, TestColor, css, open_blank_tab, wait }
 import ./play/aim { point_of }
 import ./play/layout { Layout }
+import ./play/mender { mend_to, try_to_seat, zone_of }
 import ./play/play { Play }
 import ./play/shelf { Shelf }
 import ./render/space { Point }
@@ -31,11 +32,45 @@ pub fn Player.resume(edit self, pot: Pot, seated: Int, water: Int = 0) {
   @twin = Play(pot, 1)
   for _ in 0..seated { @twin.replay([@lowest_shard()], 0) }
   @twin.replay([], water)
+  @open_twin()
+}
+
+// Opens a wager on a pot's first break, which is mended without a mistake up to this row.
+pub fn Player.resume_wager(edit self, pot: Pot, row: Int = 0) {
+  @twin = Play.dropped(pot, 1, is_wager: true)
+  mend_to(edit @twin, row)
+  @open_twin()
+}
+
+pub fn Player.open_twin(self) {
   var kept = Shelf()
   kept.keep(@twin)
   @tab.store(:local, "shelf", json.encode(kept))
   @tab.reload()
   wait(1s)
+}
+
+pub fn Player.saved(self) -> Shelf {
+  json.decode<Shelf>(@tab.stored(:local, "shelf") else panic("nothing was saved"))
+}
+
+pub fn Player.take_wager(edit self, is_asked: Bool = false) {
+  @tab.click("Take the wager")
+  if is_asked { @tab.click("Drop it") }
+  wait(3s)
+  @twin = @saved().resume(@twin.pot)
+}
+
+pub fn Player.threads(self) -> Text { @tab.texts(css(".threads")).join("") }
+
+pub fn Player.news(self) -> Text { @tab.texts(css(".news")).join("") }
+
+pub fn Player.tap(self, shard: Int) { @drag(@bed_of(shard), @bed_of(shard)) }
+
+// Takes a shard from the ground, and calls it with a button.
+pub fn Player.call(self, shard: Int, is_right: Bool = true) {
+  @tap(shard)
+  @tab.click(css(".calls button", showing: zone_of(@twin, shard, is_right: is_right).label))
 }
 
 pub fn Player.stage(self) -> Layout {
@@ -101,14 +136,25 @@ pub fn Player.seat_lowest(edit self) { @seat(@lowest_shard()) }
 // Carries a shard to its place, and spins it upright on the way.
 pub fn Player.seat(edit self, shard: Int) {
   @face(shard)
+  @bring(shard)
+  expect try_to_seat(edit @twin, shard)
+}
+
+// Lets go of a shard at the front of the pot, upright and at its height.
+pub fn Player.bring(self, shard: Int) {
   @hold(@bed_of(shard), @place_of(shard))
   for _ in 0..@twin.twists[shard] { @tab.press("q") }
   @tab.pointer_up()
+}
 
-  @twin.pick_up(shard)
-  @twin.spin(-@twin.twists[shard])
-  @twin.move_to(:laid(Spot { row: @twin.models[shard].middle.row, column: 0.0 }))
-  expect @twin.press()
+// Seats a shard in a wager, at no cost. It's called first if it has to be.
+pub fn Player.press_in(edit self, shard: Int) {
+  @tab.press("escape")
+  @tap(shard)
+  @tab.press("{Int(zone_of(@twin, shard)) + 1}")
+  @tab.press("escape")
+  @seat(shard)
+  @tab.press("s")
 }
 
 pub fn Player.pour(edit self, watching: Duration = 9s) {

@@ -42,7 +42,8 @@ pub fn Ledger.add(edit self, other: Ledger) {
 }
 
 pub fn Ledger.has_all_of(self, other: Ledger) -> Bool {
-  (other.lost_by is none or @lost_by is not none) and other.entries.all(entry => @entries.has(entry))
+  (other.lost_by is none or @lost_by is not none)
+    and other.entries.all(entry => @entries.has(entry))
 }
 
 pub type Wager { pub readonly stake: Int, pub readonly ledger: Ledger = Ledger {} }

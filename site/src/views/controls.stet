@@ -1,6 +1,8 @@
 import icons { Icon }
 import ../game { Move }
 import ../play/advice { advice_for }
+import ../play/news { threads }
+import ../rules/zones { Zone }
 
 pub view Controls() {
   live fit = game.current.trial()?.fit
@@ -10,10 +12,11 @@ pub view Controls() {
       role="status"
       class="advice"
       class.rocks={@fit == some(:rocks)}
-      class.seats={@fit == some(:seats)}
+      class.seats={@fit == some(:seats) and not game.current.is_wagering()}
     >
-      <span>{advice_for(game.current)}</span>
+      <span class.sr-only={game.current.awaits_call()}>{advice_for(game.current)}</span>
     </p>
+    if game.current.awaits_call() { <Calls/> }
     <div class="moves">
       <Group title="Shard">
         <IconButton move={:next}><Icon name={icons.hand_grab}/></IconButton>
@@ -32,7 +35,15 @@ pub view Controls() {
         <IconButton move={:turn_right}><Icon name={icons.arrow_right}/></IconButton>
       </Group>
       <div class="deeds">
-        <Button move={:hint}>{Move.hint.label}</Button>
+        <Button move={:hint} class="ask">
+          {Move.hint.label}
+          if game.current.is_wagering() {
+            cost = game.current.hint_cost()
+            <small>
+              if cost == 0 { " free again" } else { " for {threads(cost)}" }
+            </small>
+          }
+        </Button>
         if not game.current.mend.is_full() {
           <Button move={:press} class="primary">{Move.press.label}</Button>
         } else if game.pot.next() is some(next) {
@@ -44,6 +55,25 @@ pub view Controls() {
       </div>
     </div>
   </section>
+}
+
+// These take the advice's place, so no other button moves or lies under a second click.
+view Calls() {
+  <div class="calls" role="group" aria-label="Call its height">
+    <Button move={:call_low}>
+      {Zone.low.label} <small>" under {mark_under(:middle)} cm"</small>
+    </Button>
+    <Button move={:call_middle}>
+      {Zone.middle.label} <small>" {mark_under(:middle)} to {mark_under(:high)} cm"</small>
+    </Button>
+    <Button move={:call_high}>
+      {Zone.high.label} <small>" over {mark_under(:high)} cm"</small>
+    </Button>
+  </div>
+}
+
+fn mark_under(zone: Zone) -> Text {
+  (game.current.mend.shape.ring_at(F64(zone.bottom)).height / 10.0).to_fixed(1)
 }
 
 view Group(title: Str, children: view()) {

@@ -30,7 +30,7 @@ pub view Inspector() {
     </h2>
     if @held is some(shard) {
       <Turntable shard={shard} key={shard}/>
-      <Calipers shard={shard}/>
+      if not game.current.awaits_call() { <Calipers shard={shard}/> }
     } else if game.current.mend.is_whole() {
       <Tale/>
     } else {
@@ -133,7 +133,7 @@ view Calipers(shard: Int) {
 
   <dl class="calipers">
     <Measure name="Shard" row={@row}/>
-    if game.current.trial() is some(trial) {
+    if not game.current.is_wagering() and game.current.trial() is some(trial) {
       <Measure name="Ghost" row={@row + F64(trial.at.rise)}/>
     }
   </dl>

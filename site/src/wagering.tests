@@ -1,0 +1,138 @@
+import test_tabs { css, wait }
+import ./player { Player }
+
+with test_tabs
+
+test "a wager begins unasked, and a shard waits for its call however it's taken" {
+  set_time_limit(120s)
+  var ama = Player()
+  expect ama.threads() == ""
+  ama.take_wager()
+  expect ama.threads() == "3 threads" and ama.twin.mend.loose_count() == 10
+  for way in 0..3 {
+    match way {
+      0 => ama.drag(ama.bed_of(1), ama.front_of(30.0))
+      1 => ama.tap(1)
+      else => ama.tab.click("Next shard")
+    }
+
+    ama.tab.press("s")
+    expect ama.tab.texts(css(".calls button"))
+      == ["Low under 14.6 cm", "Middle 14.6 to 24.6 cm", "High over 24.6 cm"]
+    expect ama.tab.count(css(".calipers")) == 0 and ama.tab.is_disabled("Press in")
+    ama.tab.click("Put down")
+    expect ama.threads() == "3 threads" and ama.tab.count(css(".calls")) == 0
+  }
+}
+
+test "a wrong call costs a thread, and neither a reload nor another pot undoes it" {
+  set_time_limit(120s)
+  var ama = Player()
+  ama.resume_wager(:water)
+  ama.call(5, is_right: false)
+  expect ama.news() == "A wrong call cost 1 thread. It’s Low or Middle."
+  expect ama.threads() == "2 threads" and ama.advice() == "It rocks."
+  ama.tab.click("Put down")
+  if each(false, true) {
+    ama.tab.reload()
+  } else {
+    for pot in ["Palm-wine jar", "Water pot"] { ama.tab.click(pot) }
+  }
+
+  ama.tap(5)
+  expect ama.threads() == "2 threads" and ama.advice() == "It rocks."
+  expect ama.tab.texts(css(".calipers dt")) == ["Shard"]
+}
+
+test "each call's key names its own zone" {
+  set_time_limit(120s)
+  var ama = Player()
+  ama.resume_wager(:water)
+  for (shard, key, zone) in [(4, "1", "Low"), (6, "2", "Middle"), (1, "3", "High")] {
+    ama.tap(shard)
+    ama.tab.press(key)
+    expect ama.news() == "A right call! It’s {zone}." and ama.threads() == "3 threads"
+  }
+}
+
+test "letting go presses nothing in, and the advice doesn't tell a shard's place from another" {
+  set_time_limit(120s)
+  var ama = Player()
+  ama.resume_wager(:wine)
+  shard = ama.lowest_shard()
+  ama.call(shard)
+  ama.tab.click("Put down")
+  ama.turn_to(ama.twin.models[shard].middle.column + 60.0)
+  ama.bring(shard)
+  look = ama.tab.attribute(css(".advice"), "class")
+  expect ama.advice() == "It lies still." and ama.threads() == "4 threads"
+  for _ in 0..2 { ama.tab.click("Press in") }
+  expect ama.threads() == "3 threads"
+  ama.tab.click("Turn the pot right")
+  ama.twin.turn_pot(5.0)
+  ama.tab.click("Press in")
+  expect ama.threads() == "2 threads"
+
+  ama.face(shard)
+  wait(1s)
+  ama.drag(ama.place_of(shard), ama.place_of(shard))
+  ama.hold(ama.place_of(shard), ama.front_of(45.0))
+  ama.point_at(ama.place_of(shard))
+  ama.tab.pointer_up()
+  expect ama.advice() == "It lies still." and ama.tab.attribute(css(".advice"), "class") == look
+  ama.tab.click("Press in")
+  expect ama.advice().ends_with(" 15 shards to go.") and ama.threads() == "2 threads"
+}
+
+test "asking Anansi costs what its button says, and a wager that it loses goes on as a mend" {
+  set_time_limit(180s)
+  var ama = Player()
+  ama.resume_wager(:wisdom)
+  for left in ["3 threads", "1 thread"] {
+    for price in ["for 2 threads", "free again"] {
+      ama.tab.click("Ask Anansi {price}")
+      expect ama.threads() == left and ama.advice().starts_with("It ")
+      ama.tab.click("Put down")
+    }
+
+    ama.twin.hint()
+    ama.press_in(ama.lowest_shard())
+  }
+
+  ama.tab.click("Ask Anansi for 2 threads")
+  expect ama.threads() == "Wager lost"
+  expect ama.news() == "Asking Anansi cost 2 threads, and you had 1."
+  expect ama.advice().starts_with("It rocks. ") and ama.tab.count(css(".calipers dt")) == 2
+  ama.tab.reload()
+  expect ama.threads() == "Wager lost" and ama.advice().ends_with(" 22 shards to go.")
+  ama.twin = ama.saved().resume(:wisdom)
+  ama.seat_lowest()
+  expect ama.advice().ends_with(" 21 shards to go.")
+}
+
+test "a mend that was saved before there were wagers plays as it did" {
+  set_time_limit(120s)
+  var ama = Player()
+  older = `{"chosen":"water","repairs":{"water":{"seed":1,"seated":[4,8],"water":1400}}}`
+  ama.tab.store(:local, "shelf", older)
+  ama.tab.reload()
+  ama.twin.replay([4, 8], 1400)
+  expect ama.threads() == "" and ama.tab.texts(css(".liters")) == ["0.2 of 13.4 liters"]
+  ama.seat_lowest()
+  expect ama.advice().starts_with("It’s in! 7 shards to go.")
+}
+
+test "once a shard is called, a new break is asked about, and only the wager's button gives a wager" {
+  set_time_limit(120s)
+  var ama = Player()
+  ama.resume_wager(:water)
+  ama.call(5, is_right: false)
+  (button, after) = each(("Break it again", ""), ("Take the wager", "3 threads"))
+  before = ama.saved()
+  ama.tab.click(button)
+  ama.tab.click("Cancel")
+  expect ama.saved() == before and ama.threads() == "2 threads" and ama.advice() == "It rocks."
+  ama.tab.click(button)
+  ama.tab.click("Drop it")
+  expect ama.threads() == after
+}
