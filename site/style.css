@@ -45,10 +45,46 @@ body { background: var(--night); }
 
 h1 { margin: 0 auto 0 0; font-size: 1.6rem; white-space: nowrap; }
 
-.stage { grid-area: stage; position: relative; }
-.stage canvas { position: absolute; inset: 0; width: 100%; height: 100%; }
+.stage { grid-area: stage; position: relative; overflow: clip; }
+.stage > canvas { position: absolute; inset: 0; width: 100%; height: 100%; }
 #stage { cursor: grab; touch-action: none; user-select: none; }
 #stage:active { cursor: grabbing; }
+
+/* A shard that's waiting for its call has half of the stage, and the pot moves to the other half. */
+.calling > canvas { translate: 25% 0; }
+.calling.upright > canvas { translate: 0 -15%; }
+
+.reading {
+  position: absolute;
+  inset: 0 47% 0 0;
+  display: grid;
+  grid-template: "title" auto "shard" minmax(0, 1fr) "aspects" auto / minmax(0, 1fr);
+  padding-block: 0.4rem;
+  background: radial-gradient(farthest-corner, #6b4a52, #33202f);
+  user-select: none;
+}
+
+.reading h2 { grid-area: title; text-align: center; }
+
+/* A larger picture would be slow to turn, and show the paint's own pixels. */
+.reading #close-up { grid-area: shard; place-self: center; max-width: 36rem; height: min(100%, 36rem); background: none; }
+
+.reading .aspects { grid-area: aspects; justify-content: center; }
+.reading .aspects small { display: none; }
+.reading .aspects button { flex: 0 1 4.2rem; padding-inline: 0.3rem; }
+
+.upright .reading {
+  inset: 50% 0 0;
+  grid-template: "title shard aspects" minmax(0, 1fr) / 4.2rem minmax(0, 1fr) 4.2rem;
+  align-items: center;
+  padding: 0 0.4rem;
+}
+
+.upright .reading .aspects { display: grid; justify-content: stretch; }
+
+@media (prefers-reduced-motion: no-preference) {
+  .stage > canvas { transition: translate 0.2s; }
+}
 
 .silk {
   grid-area: silk;
@@ -115,7 +151,7 @@ aside section { padding: 0.8rem 1rem; }
 aside section + section { border-top: 1px solid var(--rule); }
 aside p { margin: 0; }
 
-aside h2 {
+aside h2, .reading h2 {
   margin: 0 0 0.3rem;
   color: var(--gold);
   font: 600 0.72rem var(--font-sans);

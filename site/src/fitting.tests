@@ -160,3 +160,40 @@ test "in any window, each dialog opens at its heading, and can be closed" {
     }
   }
 }
+
+test "in any window, a waiting shard is shown large beside its marks, its calls and the threads" {
+  set_time_limit(300s)
+  var ama = Player()
+  ama.resume_wager(each(:water, :wisdom))
+  ama.tab.press("n")
+  for (width, height) in windows {
+    ama.tab.resize(width, height)
+    wait(500ms)
+    boxes = ama.tab.bounding_boxes(css("#close-up, .reading h2, .threads, .news, button"))
+    for i, box in boxes {
+      expect is_within(box, window_of(width, height))
+      expect boxes[..i].filter(other => other.overlaps(box)) == []
+    }
+
+    // The shard has more room than the pot has for its girth, or for its height.
+    (close_up, stage, shape) =
+      (ama.tab.bounding_box(css("#close-up")), ama.stage(), ama.twin.mend.shape)
+    expect min(close_up.width, close_up.height)
+      >= min(2.0 * shape.widest_radius(), shape.height()) * stage.scale
+
+    (canvas, shown) = (ama.tab.bounding_box(css("#stage")), ama.tab.bounding_box(css(".stage")))
+    for row in [13.0, 30.0, 45.0, 60.0] {
+      (ring, at) = (shape.ring_at(row), ama.front_of(row))
+      radius = ring.radius * stage.scale
+      line = BoundingBox {
+        x: canvas.x + at.x - radius,
+        y: canvas.y + at.y,
+        width: 2.0 * radius,
+        height: 1.0,
+      }
+
+      expect is_within(line, shown) and is_within(line, window_of(width, height))
+      expect not line.overlaps(ama.tab.bounding_box(css(".reading")))
+    }
+  }
+}

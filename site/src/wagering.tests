@@ -1,4 +1,4 @@
-import test_tabs { css, wait }
+import test_tabs { TestColor, css, wait }
 import ./player { Player }
 
 with test_tabs
@@ -135,4 +135,45 @@ test "once a shard is called, a new break is asked about, and only the wager's b
   ama.tab.click(button)
   ama.tab.click("Drop it")
   expect ama.threads() == after
+}
+
+test "the two marks are drawn under rows 30 and 45, until the wager is lost" {
+  set_time_limit(120s)
+  var ama = Player(width: 1280, height: 800)
+  ama.resume_wager(:water)
+  rows = List.filled_by(40, i => F64(15 + i))
+  silk = TestColor { r: 255, g: 233, b: 187, a: 255 }
+  expect rows.filter(row => ama.color_at(ama.front_of(row)) == silk) == [30.0, 45.0]
+  for shard in 1..=4 { ama.call(shard, is_right: false) }
+  ama.tab.click("Put down")
+  wait(1s)
+  expect [30.0, 45.0].all(row => ama.color_at(ama.front_of(row)) != silk)
+}
+
+fn colors_across(ama: Player, canvas: Str) -> List<TestColor> {
+  wait(2s)
+  box = ama.tab.bounding_box(css(canvas))
+  List.filled_by(
+    24,
+    i => ama.tab.color_at(css(canvas), box.width * (0.4 + F64(i) / 70.0), box.height / 2.0),
+  )
+}
+
+test "a waiting shard can be turned over, and is marked on the cut pot only once it's called" {
+  set_time_limit(120s)
+  var ama = Player()
+  ama.resume_wager(:water)
+  bare = colors_across(ama, "#section")
+  ama.tap(5)
+  painted = colors_across(ama, "#close-up")
+  ama.tab.point_at(css("#close-up"), 40.0, 40.0)
+  ama.tab.pointer_down()
+  ama.tab.point_at(css("#close-up"), 200.0, 90.0)
+  ama.tab.pointer_up()
+  dragged = colors_across(ama, "#close-up")
+  ama.tab.press_in(css("#close-up"), "down")
+  expect painted != dragged and colors_across(ama, "#close-up") != dragged
+  expect colors_across(ama, "#section") == bare
+  ama.tab.press("2")
+  expect colors_across(ama, "#section") != bare
 }

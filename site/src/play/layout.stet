@@ -19,10 +19,12 @@ pub data Layout {
 
 data Area { left: F64, top: F64, width: F64, height: F64 }
 
+pub fn is_narrow(width: F64, height: F64) -> Bool { width < 1.1 * height }
+
 // The shards lie on both sides of the pot, or in front of it if the stage is narrow.
 pub fn Layout.new(width: F64, height: F64, shape: Shape, loose_shards: Int) -> Layout {
   girth = 2.0 * shape.widest_radius()
-  if width < 1.1 * height {
+  if is_narrow(width, height) {
     front = Area {
       left: 0.02 * width,
       top: 0.67 * height,

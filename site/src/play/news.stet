@@ -15,9 +15,9 @@ pub fn news_of(game: Play, wager: Wager) -> Text {
   match wager.ledger.entries.last() {
     some(:first_proverb) => "The first proverb earned 1 thread."
     some(:second_proverb) => "The second proverb earned 1 thread."
-    none => "Fill the pot, and spend no more silk than you have."
     // What was said of the last shard would seem to be about this one.
     _ if game.awaits_call() => "A wrong call costs 1 thread. Putting it down is free."
+    none => "Fill the pot, and spend no more silk than you have."
     some(:right_call(shard)) => "A right call! It’s {zones_of(game, shard)}."
     some(entry) => "{cost_of(entry)}.{zones_after(game, entry)}"
   }

@@ -12,6 +12,7 @@ import ../rules/grid { rows }
 import ../rules/shape { Shape }
 import ./anansi { draw_anansi }
 import ./canvas { Pen, glow }
+import ./marks { draw_marks, draw_zone_names }
 import ./sparks { draw_fireflies, draw_stitches, stitching_seconds }
 import ./sprite { Frame, Sprite }
 import ./vessel { draw_ghost, draw_mended, draw_shard }
@@ -87,6 +88,8 @@ pub fn Scene.draw(edit self, pen: Pen, game: Play, stage: Layout) {
   camera = stage.camera(column_at(@angle + twirl))
   if not game.mend.is_whole() { draw_ghost_mouth(pen, game, stage) }
   @draw_pot(pen, game, stage, camera)
+  if game.is_wagering() and not game.mend.is_whole() { draw_marks(pen, game.mend.shape, stage) }
+  if game.awaits_call() { draw_zone_names(pen, game.mend.shape, stage) }
   @draw_shards(pen, game, camera)
   if @seconds_full > 0.0 {
     draw_fireflies(pen, stage.axis_at(height), stage.width / 2.0, @seconds_full)

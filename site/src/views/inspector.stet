@@ -28,14 +28,22 @@ pub view Inspector() {
     <h2>
       if game.current.mend.is_whole() { "The tale" } else { "In your hand" }
     </h2>
-    if @held is some(shard) {
+    // A shard that's waiting for its call is shown on the stage, and has no figures.
+    if @held is some(shard) and not game.current.awaits_call() {
       <Turntable shard={shard} key={shard}/>
-      if not game.current.awaits_call() { <Calipers shard={shard}/> }
+      <Calipers shard={shard}/>
     } else if game.current.mend.is_whole() {
       <Tale/>
     } else {
       <div class="clues">
-        <p>"Pick up a shard, and turn it over here. It tells you its height in three ways."</p>
+        <p>
+          if @held is none {
+            "Pick up a shard, and turn it over here. "
+          } else {
+            "Turn it over, and make your call. "
+          }
+          "It tells you its height in three ways."
+        </p>
         <p><strong>"Its bend. "</strong> "The belly is wide and gentle, and the neck is tight."</p>
         <p><strong>"Its wall. "</strong> "The clay is thick at the foot and thin at the rim."</p>
         <p><strong>"Its paint. "</strong> "The ghost remembers the color of each band."</p>
@@ -57,7 +65,7 @@ view Tale() {
   </div>
 }
 
-view Turntable(shard: Int) {
+pub view Turntable(shard: Int) {
   var tumble = Rotation {}
   var pointers = gestures.Pointers()
 

@@ -2,22 +2,17 @@ import browser
 import extra/gestures
 import ../game
 import ../play/grip { Grip }
-import ../play/layout { Layout }
+import ../play/layout { Layout, is_narrow }
 import ../scene/backdrop { draw_backdrop }
 import ../scene/canvas { fresh_pen }
 import ../scene/scene { Scene }
+import ./inspector { Turntable }
 
 // The wheel spins a shard one step for this many pixels.
 const wheel_notch = 50.0
 
 fn layout_of(element: HTMLCanvasElement) -> Layout {
   game.stage_of(F64(element.client_width), F64(element.client_height))
-}
-
-fn keep_backdrop(element: HTMLCanvasElement) {
-  ResizeObserver(_ => {
-    if fresh_pen(element) is some(pen) { draw_backdrop(pen, layout_of(element)) }
-  }).observe(element)
 }
 
 fn animate(element: HTMLCanvasElement) {
@@ -42,6 +37,15 @@ pub view Stage() {
   var pointers = gestures.Pointers()
   var holder: (Int, Grip)? = none
   var wheeled = 0.0
+  var is_upright = false
+
+  fn keep_backdrop(element: HTMLCanvasElement) {
+    ResizeObserver(_ => {
+      stage = layout_of(element)
+      @is_upright = is_narrow(stage.width, stage.height)
+      if fresh_pen(element) is some(pen) { draw_backdrop(pen, stage) }
+    }).observe(element)
+  }
 
   // Only the first finger counts, so that a second can't snatch the shard.
   fn press(event: PointerEvent) {
@@ -82,7 +86,7 @@ pub view Stage() {
     @wheeled = 0.0
   }
 
-  <div class="stage">
+  <div class="stage" class.calling={game.current.awaits_call()} class.upright={@is_upright}>
     <canvas aria-hidden="true" on.mount={keep_backdrop(element)}></canvas>
     <canvas
       id="stage"
@@ -95,5 +99,11 @@ pub view Stage() {
       on.pointercancel={cancel(event)}
       on.wheel={wheel(event)}
     ></canvas>
+    if game.current.awaits_call() and game.current.hand is some(hand) {
+      <div class="reading" on.wheel={wheel(event)}>
+        <h2>"Call its height"</h2>
+        <Turntable shard={hand.shard} key={hand.shard}/>
+      </div>
+    }
   </div>
 }
