@@ -36,10 +36,20 @@ fn save() {
 fn catch_up() {
   newest = @saved.value
   newest.catch_up(edit @current)
+  if newest.has_dropped(@current) { save() }
+}
+
+// A tab that's been asleep may have missed another's saves.
+fn wake_up() {
+  @saved.read_again()
+  catch_up()
 }
 
 pub fn choose(chosen: Pot) {
   if chosen == @pot { return }
+
+  // This tab may have the only record of a cost.
+  if @current.wager is not none { wake_up() }
   @current = @saved.value.resume(chosen)
   save()
 }
@@ -47,10 +57,7 @@ pub fn choose(chosen: Pot) {
 pub action ask_to_break(is_wager: Bool = false) {
   skip if running
 
-  // A tab that's been asleep may have missed another's saves.
-  @saved.read_again()
-  catch_up()
-
+  wake_up()
   detail = "It will break in a new way, and this mend will be lost."
   if not @current.is_begun()
       or await dialog.confirm(
@@ -103,7 +110,11 @@ pub fn can_make(move: Move) -> Bool {
 }
 
 pub fn make(move: Move) {
-  if not can_make(move) { return }
+  // A wager's move is judged by the newest save, and dropped if that has a new break.
+  seed = @current.seed
+  if @current.is_wagering() { wake_up() }
+  if @current.seed != seed or not can_make(move) { return }
+
   wager_before = copy @current.wager
   match move {
     :next => @current.pick_next()

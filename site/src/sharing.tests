@@ -1,6 +1,7 @@
 // Several tabs of one browser, which share its save.
 import json
 import test_tabs { css, wait }
+import ./play/mender { mend_to, miscall }
 import ./play/play { Play }
 import ./play/shelf { Shelf }
 import ./player { Player }
@@ -10,10 +11,9 @@ with test_tabs
 // Saves what another tab would, once it has seated six shards of this break of the water pot. A tab
 // that's asleep isn't told.
 fn mend_elsewhere(ama: Player, seed: Int, is_asleep: Bool) {
-  var game = Play(:water, seed), kept = Shelf()
+  var game = Play(:water, seed)
   for _ in 0..6 { game.replay(game.mend.leaks()[..1], 0) }
-  kept.keep(game)
-  ama.tab.store(:local, "shelf", json.encode(kept), is_heard: not is_asleep)
+  save_elsewhere(ama, game, is_asleep)
 }
 
 fn seated_in_save(ama: Player) -> Int {
@@ -80,4 +80,80 @@ test "when nothing more can be saved, a tab keeps its own work and its own new b
   ama.pour(watching: 500ms)
   for pot in ["Palm-wine jar", "Water pot"] { ama.tab.click(pot) }
   expect ama.advice().starts_with("Anansi’s pot has fallen")
+}
+
+fn save_elsewhere(ama: Player, game: Play, is_asleep: Bool) {
+  var kept = Shelf()
+  kept.keep(game)
+  ama.tab.store(:local, "shelf", json.encode(kept), is_heard: not is_asleep)
+}
+
+test "two tabs share a wager's costs, and earn one thread when they pour at the same time" {
+  set_time_limit(240s)
+  var kofi = Player()
+  kofi.resume_wager(:wisdom)
+  var ama = Player()
+  ama.twin = copy kofi.twin
+  kofi.call(1, is_right: false)
+  ama.call(2)
+  ama.tab.click("Press in")
+  expect [kofi.threads(), ama.threads()] == ["3 threads", "3 threads"]
+
+  var game = ama.saved().resume(:wisdom)
+  mend_to(edit game, 21)
+  expect game.mend.holds() < 4000
+  save_elsewhere(ama, game, false)
+  kofi.pour(watching: 0s)
+  ama.pour(watching: 4s)
+  expect [kofi.threads(), ama.threads()] == ["4 threads", "4 threads"]
+  ama.tab.reload()
+  expect ama.threads() == "4 threads"
+}
+
+test "a tab that was asleep can't call a shard again, or play on in a wager that's lost" {
+  set_time_limit(120s)
+  var ama = Player()
+  ama.resume_wager(:water)
+  ama.tap(4)
+  var game = copy ama.twin
+  (first, threads) = each((4, "2 threads"), (1, "Wager lost"))
+  for shard in first..=4 { miscall(edit game, shard) }
+  save_elsewhere(ama, game, true)
+  ama.tab.press("1")
+  expect ama.threads() == threads and ama.news().starts_with("A wrong call cost")
+  expect ama.saved().resume(:water).wager == game.wager
+}
+
+test "a tab that was asleep spends nothing of a newer wager" {
+  set_time_limit(120s)
+  var ama = Player()
+  ama.resume_wager(:water)
+  save_elsewhere(ama, Play.dropped(:water, 2, is_wager: true), true)
+  ama.tab.press("h")
+  expect ama.threads() == "3 threads" and ama.saved().resume(:water).seed == 2
+}
+
+test "a cost that another tab saves over, in the same instant, is saved again" {
+  set_time_limit(120s)
+  var ama = Player()
+  ama.resume_wager(:water)
+  ama.call(1, is_right: false)
+  var game = copy ama.twin
+  miscall(edit game, 2)
+  is_asleep = each(false, true)
+  save_elsewhere(ama, game, is_asleep)
+  if is_asleep { ama.tab.click("Palm-wine jar") }
+  ama.tab.reload()
+  ama.tab.click("Water pot")
+  expect ama.threads() == "1 thread"
+}
+
+test "when nothing more can be saved, a tab keeps its wager's costs" {
+  set_time_limit(120s)
+  var ama = Player()
+  ama.resume_wager(:water)
+  ama.tab.set_storage_full(true)
+  for shard in 1..=2 { ama.call(shard, is_right: false) }
+  for pot in ["Palm-wine jar", "Water pot"] { ama.tab.click(pot) }
+  expect ama.threads() == "1 thread"
 }

@@ -107,6 +107,14 @@ fn Repair.is_known_to(self, game: Play) -> Bool {
   game.wager is some(wager) and wager.ledger.has_all_of(saved)
 }
 
+// Whether another tab has saved over some of this wager, as it can when both save at once.
+pub fn Shelf.has_dropped(self, game: Play) -> Bool {
+  if game.wager is none { return false }
+  var mended = copy self
+  mended.keep(game)
+  mended.repairs != @repairs or mended.scores != @scores
+}
+
 pub fn Shelf.best(self, pot: Pot) -> Int? { @scores.get(pot.name) }
 
 // Throws a pot's mend away, to make room for a new break.
