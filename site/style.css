@@ -45,6 +45,9 @@ body { background: var(--night); }
 
 h1 { margin: 0 auto 0 0; font-size: 1.6rem; white-space: nowrap; }
 
+.segmented button { flex-direction: column; gap: 0; line-height: 1; }
+.best { color: var(--gold); font-size: 0.7rem; line-height: 1; }
+
 .stage { grid-area: stage; position: relative; overflow: clip; }
 .stage > canvas { position: absolute; inset: 0; width: 100%; height: 100%; }
 #stage { cursor: grab; touch-action: none; user-select: none; }

@@ -24,6 +24,8 @@ pub var recited: Text? = none
 pub live pot = @current.pot
 pub live materials = Frozen.of(Materials(@pot))
 
+pub fn best_on(wanted: Pot) -> Int? { @saved.value.best(wanted) }
+
 pub fn stage_of(width: F64, height: F64) -> Layout {
   Layout(width, height, @current.mend.shape, @pot.loose_shards)
 }

@@ -17,6 +17,7 @@ pub view Header() {
           on.click={game.choose(pot)}
         >
           {pot.title}
+          if game.best_on(pot) is some(best) { <small class="best">" Best: {best}"</small> }
         </button>
       }
     </div>

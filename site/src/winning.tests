@@ -1,0 +1,68 @@
+import json
+import test_tabs { css }
+import ./play/mender { mend_to, miscall }
+import ./player { Player }
+
+with test_tabs
+
+fn best_scores(ama: Player) -> List<Text> {
+  ama.tab.texts(css(".segmented button", showing: "Best"))
+}
+
+test "a wager that's down to no threads earns each proverb's once, and is won with what's left" {
+  set_time_limit(300s)
+  var ama = Player()
+  ama.resume_wager(:water)
+  for shard in 1..=3 { ama.call(shard, is_right: false) }
+  expect ama.threads() == "0 threads"
+  for _ in 0..6 { ama.press_in(ama.lowest_shard()) }
+  expect ama.twin.mend.lowest_hole()?.row == 29
+  for reloads in [false, false, true] {
+    if reloads { ama.tab.reload() }
+    ama.pour(watching: 3s)
+    expect ama.threads() == "1 thread" and best_scores(ama) == []
+  }
+
+  for _ in 0..4 { ama.press_in(ama.lowest_shard()) }
+  ama.pour(watching: 4s)
+  expect ama.threads() == "Wager won" and ama.news().ends_with("You score 2.")
+  expect best_scores(ama) == ["Water pot Best: 2"]
+}
+
+// Takes a wager, has another tab mend it with so many wrong calls, and fills it.
+fn play_wager(edit ama: Player, mistakes: Int) {
+  ama.take_wager(is_asked: ama.twin.is_begun())
+  for shard in 1..=mistakes { miscall(edit ama.twin, shard) }
+  mend_to(edit ama.twin, 60)
+  var kept = ama.saved()
+  kept.keep(ama.twin)
+  ama.tab.store(:local, "shelf", json.encode(kept))
+  ama.pour(watching: 6s)
+}
+
+test "a best score gives way only to a higher one, and outlasts a new break and a reload" {
+  set_time_limit(300s)
+  var ama = Player()
+  for (mistakes, score, best) in [(3, 2, 2), (0, 5, 5), (1, 4, 5)] {
+    play_wager(edit ama, mistakes)
+    expect ama.news().ends_with("You score {score}.")
+    expect best_scores(ama) == ["Water pot Best: {best}"]
+  }
+
+  ama.tab.click("Break it again")
+  ama.tab.click("Drop it")
+  ama.tab.reload()
+  expect ama.threads() == "" and best_scores(ama) == ["Water pot Best: 5"]
+}
+
+test "a lost wager can be filled, for no win and no score, and playing again is an ordinary mend" {
+  set_time_limit(180s)
+  var ama = Player()
+  ama.choose(:wisdom)
+  play_wager(edit ama, 6)
+  expect ama.advice().starts_with("It holds to the rim.")
+  expect ama.threads() == "Wager lost" and best_scores(ama) == []
+  ama.tab.click("Play again")
+  ama.tab.click("Drop it")
+  expect ama.threads() == ""
+}
