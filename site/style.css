@@ -87,7 +87,10 @@ h1 { margin: 0 auto 0 0; font-size: 1.6rem; white-space: nowrap; }
 
 @media (prefers-reduced-motion: no-preference) {
   .stage > canvas { transition: translate 0.2s; }
+  .change { animation: rise 0.4s ease-out; }
 }
+
+@keyframes rise { from { translate: 0 1.5rem; scale: 0.3; } }
 
 .silk {
   grid-area: silk;
@@ -106,8 +109,37 @@ h1 { margin: 0 auto 0 0; font-size: 1.6rem; white-space: nowrap; }
 .silk button { flex: none; height: 1.9rem; min-height: 0; padding-inline: 0.5rem; color: var(--gold); }
 .standing { flex: 1; display: flex; align-items: center; gap: 0.5rem; }
 .offer { color: var(--faded); }
-.threads { flex: none; color: var(--gold); font: 600 0.9rem/1 var(--font-heading); }
-.silk.lost .threads { color: var(--ember); }
+.tally { position: relative; flex: none; display: grid; gap: 0.1rem 0.7rem; justify-items: center; color: var(--gold); }
+.threads { font: 600 0.9rem/1 var(--font-heading); }
+.strands { display: flex; gap: 0.33em; height: 1em; font-size: 1rem; }
+
+/* A strand is in two halves, which shrink apart when it's cut. */
+.strands i {
+  --twine: repeating-linear-gradient(150deg, currentColor 0 3px, #fff6df 0 4px);
+  width: 0.22em;
+  background: var(--twine) top / 100% 51% no-repeat, var(--twine) bottom / 100% 51% no-repeat;
+  transition: background-size 0.8s, color 0.8s, opacity 0.8s;
+}
+
+.strands .cut { background-size: 100% 22%; color: var(--ember); opacity: 0.6; }
+
+.change {
+  position: absolute;
+  bottom: 100%;
+  padding: 0.1em 0.45em;
+  border-radius: 1em;
+  background: var(--gold);
+  color: var(--night);
+  font: 700 1.5em/1.1 var(--font-heading);
+  pointer-events: none;
+}
+
+.change.spent { background: var(--ember); }
+.silk:has(.change) { background: #55401c; }
+.silk:has(.spent), .silk.lost { background: #6b1f1c; }
+.silk.lost .tally { color: var(--cream); }
+.silk.won { background: linear-gradient(90deg, #ffd98a, #e8aa38); color: var(--night); }
+.silk.won .tally { color: var(--night); }
 
 /* A proverb has a row to itself, so it covers nothing, and nothing moves when it comes or goes. */
 .recital { grid-area: recital; display: grid; place-content: end center; padding-inline: 0.4rem; }
@@ -225,7 +257,9 @@ dialog.help { width: 42rem; }
   .silk { padding-inline: 1rem; }
   .has-wager .standing { gap: 1rem; }
   .silk .news { font: 1.1rem/1.1 var(--font-heading); }
+  .tally { grid-auto-flow: column; align-items: center; }
   .threads { font-size: 1.3rem; }
+  .strands { font-size: 1.8rem; }
 }
 
 @media (max-width: 54rem) {
@@ -286,6 +320,7 @@ dialog.help { width: 42rem; }
 
   .silk { grid-row-end: -1; }
   .has-wager .silk button span { display: none; }
+  .silk .news { font-size: 0.75rem; line-height: 1.05; }
   .controls { align-content: space-evenly; padding: 0 0.4rem; }
   .advice, .recital p { font-size: 1rem; }
   .advice { height: 3.6em; }

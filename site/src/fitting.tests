@@ -1,5 +1,7 @@
 import test_tabs { BoundingBox, css, wait }
 import ./game { Move }
+import ./play/mender { mend_to, miscall, spill }
+import ./play/play { Play }
 import ./play/pose { resting_pose }
 import ./play/proverbs { proverbs_in }
 import ./player { Player }
@@ -196,4 +198,44 @@ test "in any window, a waiting shard is shown large beside its marks, its calls 
       expect not line.overlaps(ama.tab.bounding_box(css(".reading")))
     }
   }
+}
+
+// A loss by a wrong call has the longest news.
+test "in any window, a wager's end and a best score can be read, and nothing overlaps" {
+  set_time_limit(300s)
+  var ama = Player()
+  ama.twin = Play.dropped(:water, 1, is_wager: true)
+  is_won = each(true, false)
+  for shard in [1, 2, 3, 5][..if is_won { 3 } else { 4 }] { miscall(edit ama.twin, shard) }
+  mend_to(edit ama.twin, 60)
+  spill(edit ama.twin)
+  ama.open_twin()
+  for (width, height) in windows {
+    ama.tab.resize(width, height)
+    expect not ama.tab.overflows_horizontally(css("html"))
+    boxes = ama.tab.bounding_boxes(css("#stage, .tally, .news, .advice, button, h1"))
+    for i, box in boxes {
+      expect is_within(box, window_of(width, height))
+      expect boxes[..i].filter(other => other.overlaps(box)) == []
+    }
+
+    for box in ama.tab.bounding_boxes(css(".tally, .news")) {
+      expect is_within(box, ama.tab.bounding_box(css(".silk")))
+    }
+
+    if is_won {
+      expect is_within(ama.tab.bounding_box(css(".best")), ama.tab.bounding_box(css(".segmented")))
+    }
+  }
+}
+
+test "on a phone, the threads stay in view when the page is scrolled to its end" {
+  set_time_limit(120s)
+  (width, height) = each((320, 568), (568, 320))
+  var ama = Player(width: width, height: height)
+  ama.resume_wager(:water)
+  ama.tab.scroll_by(css(".advice"), 0.0, 2000.0)
+  wait(1s)
+  expect is_within(ama.tab.bounding_box(css(".proverbs")), window_of(width, height))
+  expect is_within(ama.tab.bounding_box(css(".threads")), window_of(width, height))
 }

@@ -1,5 +1,5 @@
 import json
-import test_tabs { css }
+import test_tabs { css, wait }
 import ./play/mender { mend_to, miscall }
 import ./player { Player }
 
@@ -65,4 +65,31 @@ test "a lost wager can be filled, for no win and no score, and playing again is 
   ama.tab.click("Play again")
   ama.tab.click("Drop it")
   expect ama.threads() == ""
+}
+
+// How many strands are whole and how many are cut, and any change that's being shown.
+fn tally(ama: Player) -> (Int, Int, List<Text>) {
+  (
+    ama.tab.count(css(".strands :not(.cut)")),
+    ama.tab.count(css(".strands .cut")),
+    ama.tab.texts(css(".change")),
+  )
+}
+
+test "each thread is seen to go or come, but not again after a reload" {
+  set_time_limit(180s)
+  var ama = Player()
+  ama.resume_wager(:water, row: 20)
+  expect tally(ama) == (3, 0, [])
+  ama.tab.press("h")
+  expect tally(ama) == (1, 2, ["−2"])
+  ama.pour(watching: 2500ms)
+  expect tally(ama) == (2, 2, ["+1"]) and ama.news() == "The first proverb earned 1 thread."
+  wait(2s)
+  expect tally(ama) == (2, 2, [])
+  ama.call(1, is_right: false)
+  ama.tab.reload()
+  expect tally(ama) == (1, 3, [])
+  for shard in [2, 3] { ama.call(shard, is_right: false) }
+  expect tally(ama).0 == 0 and ama.tab.count(css(".silk.lost")) == 1
 }

@@ -9,7 +9,7 @@ pub fn news_of(game: Play, wager: Wager) -> Text {
   }
 
   if game.score() is some(score) {
-    return "It holds to the rim, with {threads(score)} to spare. You score {score}."
+    return "Full, with {threads(score)} to spare. You score {score}."
   }
 
   match wager.ledger.entries.last() {

@@ -36,7 +36,7 @@ test "each thread that's earned is named, and then the score" {
   for (row, words) in [
     (20, "The first proverb earned 1 thread."),
     (40, "The second proverb earned 1 thread."),
-    (60, "It holds to the rim, with 5 threads to spare. You score 5."),
+    (60, "Full, with 5 threads to spare. You score 5."),
   ] {
     mend_to(edit game, row)
     spill(edit game)
