@@ -15,10 +15,9 @@ pub fn news_of(game: Play, wager: Wager) -> Text {
   match wager.ledger.entries.last() {
     some(:first_proverb) => "The first proverb earned 1 thread."
     some(:second_proverb) => "The second proverb earned 1 thread."
-    // What was said of the last shard would seem to be about this one.
     _ if game.awaits_call() => "A wrong call costs 1 thread. Putting it down is free."
     none => "Fill the pot, and spend no more silk than you have."
-    some(:right_call(shard)) => "A right call! It’s {zones_of(game, shard)}."
+    some(entry) if entry is :right_call(_) => "A right call!{zones_after(game, entry)}"
     some(entry) => "{cost_of(entry)}.{zones_after(game, entry)}"
   }
 }
@@ -35,8 +34,13 @@ fn cost_of(entry: Entry) -> Text {
   "{deed} cost {threads(-worth(entry))}"
 }
 
+// Once another shard is in the hand, the zones would seem to be that one's.
 fn zones_after(game: Play, entry: Entry) -> Text {
-  if entry is :wrong_call(shard) { " It’s {zones_of(game, shard)}." } else { "" }
+  if entry is (:right_call(shard) | :wrong_call(shard)) and (game.hand?.shard else shard) == shard {
+    " It’s {zones_of(game, shard)}."
+  } else {
+    ""
+  }
 }
 
 // A save that's been tampered with may name a shard that the pot doesn't have.

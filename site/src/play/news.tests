@@ -5,12 +5,14 @@ import ./shelf { Shelf }
 fn news(game: Play) -> Text { news_of(game, game.wager else panic("no wager")) }
 
 // Shard 4 has 424 patches in Low and 13 in Middle. Shard 5 has 311 and 394, and 6 in High.
-test "a call is answered with the right zones, until the next shard is waiting" {
+test "a call is answered with the right zones, until another shard is taken" {
   var game = Play.dropped(:water, 1, is_wager: true)
   lay(edit game, 4)
   expect news(game) == "A right call! It’s Low."
   miscall(edit game, 5)
   expect news(game) == "A wrong call cost 1 thread. It’s Low or Middle."
+  game.pick_up(4)
+  expect news(game) == "A wrong call cost 1 thread."
   game.pick_up(1)
   expect news(game) == "A wrong call costs 1 thread. Putting it down is free."
 }
