@@ -230,7 +230,8 @@ dialog.help { width: 42rem; }
 .help h2 { font: 600 1.4rem var(--font-heading); outline: none; }
 .help li { font-size: 1rem; }
 .help .columns { --column-width: 13rem; }
-.help ol { display: grid; gap: 0.8rem; align-content: start; margin: 0; padding-left: 1.2rem; }
+.help h3 { margin: 0 0 0.6rem; font: 600 1.2rem var(--font-heading); }
+.help :is(ol, ul) { display: grid; gap: 0.8rem; align-content: start; margin: 0; padding-left: 1.2rem; }
 .help strong { color: var(--gold); }
 
 @media (max-height: 46rem) {

@@ -177,3 +177,15 @@ test "a waiting shard can be turned over, and is marked on the cut pot only once
   ama.tab.press("2")
   expect colors_across(ama, "#section") != bare
 }
+
+test "the help explains the wager, and no key makes a call while it's open" {
+  set_time_limit(120s)
+  var ama = Player()
+  ama.resume_wager(:water)
+  ama.tap(1)
+  ama.tab.click("How to mend")
+  expect ama.tab.has_text(css(".help"), "A wrong call costs 1 thread.")
+  ama.tab.press("1")
+  ama.tab.click("Back to the pot")
+  expect ama.threads() == "3 threads" and ama.tab.count(css(".calls")) == 1
+}

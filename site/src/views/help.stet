@@ -36,6 +36,42 @@ pub view Help(on.close) {
       </ol>
       <shortcuts.Sheet class="wide-only" commands={@commands}/>
     </div>
+    <WagerHelp/>
     <footer><button class="primary" on.click={on.close()}>"Back to the pot"</button></footer>
   </dialog.Dialog>
+}
+
+view WagerHelp() {
+  <section>
+    <h3>"Anansi’s wager"</h3>
+    <ul>
+      <li>
+        <strong>"Take the wager, "</strong>
+        "and the pot breaks afresh. You get threads of silk: 3 for the Water pot, 4 for the "
+        "Palm-wine jar and 5 for the Pot of wisdom."
+      </li>
+      <li>
+        <strong>"Call each shard Low, Middle or High "</strong>
+        "(keys 1, 2 and 3) before it goes on the ghost, where two marks divide the zones. "
+        "You’re right if at least a quarter of it lies in that zone. A wrong call costs 1 thread."
+      </li>
+      <li>
+        <strong>"Fit it by eye. "</strong>
+        "You’re told only whether it rocks, and letting go won’t press it in. A press that fails "
+        "costs 1, but pressing again with nothing moved is free."
+      </li>
+      <li>
+        <strong>"Asking Anansi costs 2. "</strong>
+        "His shard needs no call, and asking for it again is free."
+      </li>
+      <li>
+        <strong>"Pouring is free, "</strong> "and the two lower proverbs earn 1 thread each."
+      </li>
+      <li>
+        <strong>"Fill the pot to win, "</strong>
+        "and score the threads that are left. A cost that’s more than you have loses the wager, "
+        "though you can still finish the pot."
+      </li>
+    </ul>
+  </section>
 }
