@@ -61,10 +61,13 @@ pub type Play {
   claim every method {
     if old @wager is some(earlier) { @wager is some(later) and later.goes_on_from(earlier) }
   }
+  claim if @wager is some(wager) { wager.stake == @pot.stake }
   // Every other move is free.
   claim every pub method except [call, press, hint, pour_for, replay] {
     identical(@wager, old @wager)
   }
+  // Only a press that has failed makes the next one free.
+  claim every method except [press] { @failed_press is none or @failed_press == old @failed_press }
   // Every shard but the foot has a place on the ground.
   claim every shard in 1..@mend.seated.size { @scattered.has(shard) }
   // A shard is never both in the hand and on the pot.
@@ -118,6 +121,16 @@ pub fn Play.replay(edit self, seated: [Int], water: Int, ledger: Ledger? = none)
   }
 
   claim if ledger is none and old @wager is none { @wager is none }
+
+  // It makes up no cost or call, and earns only what the water has reached.
+  claim if @wager is some(wager) {
+    every entry in wager.ledger.entries {
+      (old @wager is some(earlier) and earlier.has(entry))
+        or (ledger is some(saved) and saved.entries.has(entry))
+        or (entry == :first_proverb and @mend.water >= 20 * steps_per_row)
+        or (entry == :second_proverb and @mend.water >= 40 * steps_per_row)
+    }
+  }
 
   if ledger is some(saved) {
     var wager = @wager else Wager(@pot)
@@ -190,7 +203,11 @@ pub fn Play.call(edit self, zone: Zone) {
     identical(self, old self)
   }
 
+  // It's that shard that has been called, and no other.
   claim not @awaits_call() and identical(@hand, old @hand)
+  claim every other: Int {
+    @hand?.shard == other or @has_called(other) == old @has_called(other)
+  }
 
   if not @awaits_call() { return }
   shard = @hand?.shard else return
@@ -219,7 +236,8 @@ pub fn Play.hint(edit self) {
   claim if @mend.lowest_hole() is some(hole) { @hand?.shard == @mend.fracture.owner(hole) }
 
   // In a wager it counts as called, and is paid for once.
-  claim @has_paid(old @hint_cost(), old self) and @hint_cost() == 0 and not @awaits_call()
+  claim @has_paid(old @hint_cost(), old self) and @hint_cost() == 0
+  claim if @mend.lowest_hole() is not none { not @awaits_call() }
 
   hole = @mend.lowest_hole() else return
   shard = @mend.fracture.owner(hole)
@@ -298,6 +316,16 @@ pub fn Play.trial(self) -> Trial? {
       and tried.fit == @mend.fit(tried.shard, tried.at)
   }
 
+  // While a wager is on, no shard reaches the ghost uncalled, and none is held back once it's
+  // called.
+  claim if @hand is some(hand) and hand.place is :laid(_) {
+    (result is none)
+      == (@wager is some(wager)
+        and not wager.is_lost()
+        and not @mend.is_full()
+        and not wager.has_called(hand.shard))
+  }
+
   if @awaits_call() { return none }
   Hand { shard, place: :laid(spot) } = try @hand else return none
   middle = @models[shard].middle
@@ -334,7 +362,7 @@ pub fn Play.press(edit self, stamp: Int = 0) -> Bool {
 
   tried = @trial() else return false
   if not @mend.press(tried.shard, tried.at) {
-    if @wager is some(wager) and not @is_unmoved() {
+    if @is_wagering() and @wager is some(wager) and not @is_unmoved() {
       @enter(wager.new_press(stamp))
       @failed_press = (tried.shard, tried.at)
     }
@@ -342,7 +370,8 @@ pub fn Play.press(edit self, stamp: Int = 0) -> Bool {
     return false
   }
 
-  @put_down()
+  @hand = none
+  @failed_press = none
   @has_just_seated = true
   true
 }

@@ -56,6 +56,14 @@ pub fn Shelf.keep(edit self, game: Play) {
       }
   }
 
+  // It has all of this wager, and makes up nothing that the wager doesn't have.
+  claim if @repairs.get(name)?.wager is some(kept) {
+    every entry in kept.entries {
+      (earlier.wager is some(saved) and saved.entries.has(entry))
+        or (game.wager is some(wager) and wager.has(entry))
+    }
+  }
+
   claim if earlier.seed == game.seed and game.wager is some(wager) {
     @repairs.get(name)?.wager is some(kept) and kept.has_all_of(wager.ledger)
   }

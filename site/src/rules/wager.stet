@@ -59,6 +59,13 @@ pub spec fn Wager.goes_on_from(self, earlier: Wager) -> Bool {
   @stake == earlier.stake and @ledger.goes_on_from(earlier.ledger)
 }
 
+// So no shard is ever called again, and no loss is undone.
+pub proof fn calls_and_losses_last(earlier: Wager, later: Wager, shard: Int) {
+  require later.goes_on_from(earlier)
+  claim if earlier.has_called(shard) { later.has_called(shard) }
+  claim if earlier.is_lost() { later.is_lost() }
+}
+
 pub fn Wager.new(pot: Pot) -> Wager {
   claim result.ledger.entries.is_empty() and not result.is_lost()
   claim result.threads() == match pot {
@@ -117,6 +124,9 @@ pub fn Wager.new_press(self, first_stamp: Int) -> Entry {
 pub fn Wager.take_in(edit self, saved: Ledger) {
   claim @is_lost() or @ledger.has_all_of(saved)
   claim every entry in @ledger.entries { (old self).has(entry) or saved.entries.has(entry) }
+
+  // Hearing the same news again changes nothing.
+  claim if (old @ledger).has_all_of(saved) { identical(self, old self) }
 
   for entry in saved.entries { @enter(entry) }
   if not @is_lost() { @ledger.lost_by = saved.lost_by }
