@@ -62,7 +62,7 @@ h1 { margin: 0 auto 0 0; font-size: 1.6rem; white-space: nowrap; }
   inset: 0 47% 0 0;
   display: grid;
   grid-template: "title" auto "shard" minmax(0, 1fr) "aspects" auto / minmax(0, 1fr);
-  padding-block: 0.4rem;
+  padding: 0.4rem 0.15rem;
   background: radial-gradient(farthest-corner, #6b4a52, #33202f);
   user-select: none;
 }

@@ -189,3 +189,24 @@ test "the help explains the wager, and no key makes a call while it's open" {
   ama.tab.click("Back to the pot")
   expect ama.threads() == "3 threads" and ama.tab.count(css(".calls")) == 1
 }
+
+test "a wager survives being played at random" {
+  set_time_limit(180s)
+  var ama = Player()
+  ama.resume_wager(:water)
+  ama.tab.press("n")
+  ama.tab.run_random_steps(40)
+}
+
+test "on a phone, a finger takes a shard and calls it" {
+  set_time_limit(120s)
+  var ama = Player(width: 360, height: 740)
+  ama.resume_wager(:water)
+  (bed, ghost) = (ama.bed_of(4), ama.front_of(22.0))
+  ama.tab.finger_down(css("#stage"), bed.x, bed.y)
+  if each(false, true) { ama.tab.finger_move(css("#stage"), ghost.x, ghost.y) }
+  ama.tab.finger_up()
+  expect ama.advice() == "Call its height: Low, Middle or High."
+  ama.tab.tap("Low under 14.6 cm")
+  expect ama.news() == "A right call! It’s Low." and ama.advice() == "It rocks."
+}
