@@ -50,14 +50,14 @@ again" and "Play again" give ordinary mends.
 | Asking Anansi | Costs 2, and his shard counts as called. Asking again for that shard is free |
 | Pouring | Free. The two lower proverbs each earn 1 when the water reaches them |
 
-A wager is saved with its mend, and shared between tabs. While it's on, your threads are exactly
-those you began with, plus those earned, less those spent. No reload, change of pot or second tab
-gives one back, counts one twice, lets you call a shard again or revives a lost wager.
+A wager is saved with its mend, and shared between tabs. A save from before there were wagers opens
+as an ordinary mend.
 
 ## The rules, and what's proved
 
 A pot's surface is 7,200 patches, in 60 rows. What's proved is proved for any pot and any break. The
-proofs are about calls that return, and don't rule out a panic.
+proofs are about calls that return, and don't rule out a panic. The first seven rules hold in a wager
+too, whether it's on, won or lost.
 
 1. **Every patch belongs to exactly one shard.** That's proved.
    - Checked at every new break: no shard is a sliver, of fewer than 60 patches. If one is, the next
@@ -95,18 +95,40 @@ proofs are about calls that return, and don't rule out a panic.
    - Proved of every move, and of catching up with another tab, until the pot is broken again.
    - Proved: a save adds just the mend's shards and water, unless another tab has broken that pot
      again, when it adds none. It takes nothing from what was saved. Only breaking a pot again does
-     that, and only if the player agrees or this tab's mend has no shard in.
+     that, and only if the player agrees or no shard of this tab's mend is seated or called.
    - Only tested: the page saves as it goes, even during a pour, and a save comes back as it was
      left. A tab takes in the others' work, and does so before it decides whether to ask. A save is
      replayed through the rules, so a forged one can't hang a shard in the air or hold water over a
      hole.
+8. **A wager's threads are those you began with, plus those earned, less those spent.**
+   - Proved: each pot's stake, and what each call, press, question to Anansi and pour does to the
+     threads. Every other move is free. A cost loses the wager just when it's more than is left.
+   - Proved: a call is right just when a quarter of the shard lies in that zone, and every shard has a
+     right call. While a wager is on, no shard is tried on the ghost or seated by a press until it's
+     called, and the advice says only whether it rocks.
+   - Proved: a failed press is free only if the shard lies just where the last one failed. Only
+     tested: it costs again if the shard has been moved and brought back.
+   - Only tested: letting go presses nothing in, the figures and the advice's color are held back,
+     and the page shows the right threads, zones, marks and cause of a loss.
+9. **No reload, change of pot or second tab gives a thread back, counts one twice, lets you call a
+   shard again or revives a lost wager.**
+   - Proved, until the pot is broken again: no move, save or catching up strikes out a cost or a
+     call, or undoes a loss. A wager counts nothing twice, and a save makes nothing up. A wager that's
+     opened or caught up has all the costs and calls that were saved, or else is lost.
+   - Only tested: a wager that was on comes back on. The page saves each cost at once, catches up
+     before each move, and saves again if another tab saves over it.
+10. **A best score gives way only to a higher one.**
+    - Proved: a wager scores just when the pot is full and it isn't lost, and it scores the threads
+      left. Nothing lowers a best score, and only a win on that pot raises it.
+    - Only tested: the page saves the win, and shows the score on the right pot.
 
 The rest of the drawing, the advice, the figures and the controls are only tested. That includes the
-clues of a shard's wall and the ghost's bands. Generated moves are compared with a plain model, and
-the page tests mend a whole pot by dragging, and read back pixels and numbers. In 16 windows, from
-320 by 568 and 568 by 320 up, tests check that the stage, the advice, a proverb and every move's
-button are in view, that nothing overlaps, and that each dialog opens at its heading. No test checks
-how the sounds sound, or how the scenery looks.
+clues of a shard's wall and the ghost's bands. Generated moves and two-tab wagers are compared with
+plain models, and the page tests mend a whole pot by dragging, and read back pixels and numbers. In
+16 windows, from 320 by 568 and 568 by 320 up, tests check that the stage, the advice, a proverb and
+every move's button are in view, that nothing overlaps, and that each dialog opens at its heading.
+They check the same of a waiting shard, its marks, its calls and the threads. No test checks how the
+sounds sound, or how the scenery looks.
 
 ## Choices that the brief left open
 
@@ -126,6 +148,14 @@ how the sounds sound, or how the scenery looks.
 - All of a browser's tabs share one mend of each pot, and each shows the others' shards, water and
   new breaks as they come. Each tab has its own hand and its own choice of pot.
 - Breaking a pot again, for a wager or not, asks first unless no shard has been seated or called.
+- In a wager, a shard still slides the last little way by itself, and once it's called it has its own
+  figures and its mark on the cut pot. That mark is green at the right height, all the way round.
+- A press is free if the shard isn't on the ghost. A shard has "moved" if it has lain anywhere else
+  on the pot since the last press, or been put down.
+- Anansi's shard costs 2 even if you've called it already, or have it in your hand.
+- A lost wager says what lost it until the pot is broken again. A win with no threads scores 0.
+- A shard that's waiting for its call goes on the ghost if another tab calls it or loses the wager.
+- The wager has a line of its own, which takes a little height from the stage on an upright phone.
 
 The owner has settled these four:
 
@@ -139,8 +169,8 @@ The owner has settled these four:
 
 | In site/src | What it has |
 |-|-|
-| rules/ | The pots, how they break, what seats and how high water stands |
-| play/ | The hand, the pointer, the layout, the advice and what's saved, as plain values |
+| rules/ | The pots, how they break, what seats, how high water stands, and a wager's zones and threads |
+| play/ | The hand, the pointer, the layout, the advice, a wager's moves and what's saved, as plain values |
 | render/ | Solid shards and their paint, filled into pixels with no help from the browser |
 | scene/ | What's drawn on the 2D canvases |
 | views/, game.stet | The markup, and the page's state |
