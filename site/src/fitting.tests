@@ -142,7 +142,7 @@ test "on a phone held sideways, the help opens at its first step" {
   tab = Player(width: 568, height: 320).tab
   tab.click("How to mend")
   wait(1s)
-  expect is_within(tab.bounding_box(css(".help li:first-child")), tab.bounding_box(css(".help")))
+  expect is_within(tab.bounding_box(css(".help ol li:first-child")), tab.bounding_box(css(".help")))
 }
 
 test "in any window, each dialog opens at its heading, and can be closed" {

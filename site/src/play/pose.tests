@@ -59,7 +59,7 @@ fn travel_of(solid: Model, pose: Pose) -> F64 {
 test "the gentlest rocking moves every shard by 3 pixels on a laptop, and 1 on the smallest phone" {
   set_time_limit(120s)
   game = Play(each(Pot.all), 1)
-  (width, height, pixels) = each((980.0, 580.0, 3.0), (320.0, 272.0, 1.0))
+  (width, height, pixels) = each((980.0, 580.0, 3.0), (320.0, 272.0, 1.0), (320.0, 233.0, 1.0))
   stage = Layout(width, height, game.mend.shape, game.pot.loose_shards)
   for shard in game.scattered {
     solid = game.models[shard]
