@@ -2,7 +2,7 @@
 
 In the Akan tale, Anansi's pot of wisdom falls from a tree and breaks. This page is a puzzle in
 which you put it back together. There are three pots, of 10, 16 and 24 shards, and each can be
-broken again in a new way.
+broken again in a new way, or started over with the same shards.
 
     stet run            # serves the page, and prints its address
     stet test           # needs Node 22.15 or later, and Chromium
@@ -21,6 +21,9 @@ It's written in Stet, whose pages are experimental. It has only been tried in Ch
   way to the rim.
 - **Mend the leaks.** A leak is a missing shard whose place reaches down to the height of the lowest
   hole. The page says how many there are, and the water can't climb until they're all in.
+- **Start over to have the same puzzle again.** "Start over" keeps this pot's break, and takes your
+  mending apart. The shards lie as they first did, the water is gone, and the proverbs wait to be
+  regained. The hammer beside it is "Break it again", which gives new shards.
 
 Every move has a button and a key. A button's tooltip names its key, and in a wide window the help
 lists them all. "Ask Anansi" hands you the shard for the lowest hole. The browser keeps each pot's
@@ -31,7 +34,7 @@ is a scroll away.
 
 The wager takes a good eye, and can be lost. "Take the wager" breaks the pot afresh, and gives you
 threads of silk: 3 for the Water pot, 4 for the Palm-wine jar and 5 for the Pot of wisdom. "Break it
-again" and "Play again" give ordinary mends.
+again", "Play again" and "Start over" give ordinary mends.
 
 - **Call each shard's height,** once, before it goes on the ghost. Two marks, under rows 30 and 45,
   divide the ghost into Low, Middle and High, whose keys are 1, 2 and 3. A call is right if at least
@@ -143,27 +146,43 @@ sounds sound, or how the scenery looks.
 - Each leak has one stream, even if its place dips as low in two spots. A stream that meets a wider
   part of the pot runs down the outside of it.
 - A regained proverb shows for six seconds, on a line of its own under the stage. If several come
-  together they take turns, even if you go on to another pot. The list keeps them all.
-- A seated shard can't be taken off, and water can't be emptied, except by breaking the pot again.
+  together they take turns, even if you go on to another pot, but not once their own is started
+  over. The list keeps them all.
+- A seated shard can't be taken off, and water can't be emptied, except by breaking the pot again or
+  starting over.
 - All of a browser's tabs share one mend of each pot, and each shows the others' shards, water and
-  new breaks as they come. Each tab has its own hand and its own choice of pot.
-- Breaking a pot again, for a wager or not, asks first unless no shard has been seated or called.
-- In a wager, a shard still slides the last little way by itself, and once it's called it has its own
-  figures and its mark on the cut pot. That mark is green at the right height, all the way round.
+  new breaks as they come. Each tab has its own hand and its own choice of pot. Starting over in one
+  tab starts that pot over in all of them.
+- Breaking a pot again, for a wager or not, asks first unless no shard has been seated or called. So
+  does starting over. If another tab breaks the pot while you're being asked whether to start over,
+  its new break is left alone.
+- Starting over ends a wager, whether it's on, won or lost, and the best score stays. A fresh stake
+  on shards that you've already read would give back threads and calls, and an easy best score.
 - A press is free if the shard isn't on the ghost. A shard has "moved" if it has lain anywhere else
   on the pot since the last press, or been put down.
 - Anansi's shard costs 2 even if you've called it already, or have it in your hand.
-- A lost wager says what lost it until the pot is broken again. A win with no threads scores 0.
+- A lost wager says what lost it until the pot is broken again or started over. A win with no
+  threads scores 0.
 - A shard that's waiting for its call goes on the ghost if another tab calls it or loses the wager.
-- The wager has a line of its own, which takes a little height from the stage on an upright phone.
 
-The owner has settled these four:
+The owner has settled these:
 
 - Water stops at a hole's outer lip. Under the belly a stream can then start about 12 mm above its
   pool, but from outside the water never seems to stand above the hole.
 - Two pixels of rocking is enough. That's about the least that a shard moves on the smallest phone.
 - Saves stay in the browser's ordinary storage, though one that's killed can lose its last minute.
 - An old save with a sliver is kept, and can be finished.
+- In a wager, a shard still slides the last little way by itself.
+- Once a shard is called it has its own figures and its mark on the cut pot. That mark is green at
+  the right height, all the way round.
+- The wager has a line of its own, which takes a little height from the stage on an upright phone.
+
+## Limits
+
+A tab that's still running an older version of the page drops what it doesn't know of when it saves,
+so reload such tabs. One from before the wager drops wagers and best scores, and a newer tab puts
+back only the wager that it has open. One from before "Start over" drops the record that a pot was
+started over, and can put back the mend that was taken apart.
 
 ## The code
 
