@@ -36,9 +36,11 @@ pub data Hand { shard: Int, place: Place }
 // `scattered` has the shards in the order that they lie on the ground, and `facing` is the column
 // of the pot that's toward the viewer. `has_just_seated` lasts until the player takes another shard
 // or pours again. `failed_press` is where a wager's last press failed, until the shard moves.
+// `attempt` counts the times that this break has been started over.
 pub type Play {
   pub readonly pot: Pot,
   pub readonly seed: Int,
+  pub readonly attempt: Int = 0,
   pub readonly mend: Mend,
   pub readonly models: Frozen<List<Model>>,
   pub readonly scattered: List<Int>,
@@ -52,7 +54,7 @@ pub type Play {
 }
   // No move unseats a shard, lowers the water or changes the pot.
   claim every method {
-    @mend.goes_on_from(old @mend) and @pot == old @pot and @seed == old @seed
+    @mend.goes_on_from(old @mend) and @pot == old @pot and @seed == old @seed and @attempt == old @attempt
   }
   // Only a press seats a shard, and only pouring adds water.
   claim every method except [press, replay] { @mend.seated == old @mend.seated }
@@ -84,8 +86,8 @@ pub fn Play.dropped(pot: Pot, first_seed: Int, is_wager: Bool = false) -> Play {
 }
 
 // Breaks a pot just as it broke before, even if that was saved with a sliver.
-pub fn Play.new(pot: Pot, seed: Int) -> Play {
-  Play.from_pieces(pot, seed, shatter(pot.shape(), pot.loose_shards, seed))
+pub fn Play.new(pot: Pot, seed: Int, attempt: Int = 0) -> Play {
+  Play { ..Play.from_pieces(pot, seed, shatter(pot.shape(), pot.loose_shards, seed)), attempt }
 }
 
 fn Play.from_pieces(pot: Pot, seed: Int, take fracture: Fracture) -> Play {

@@ -8,7 +8,16 @@ import ./play { Play }
 // Each pot breaks in the same way for everyone, the first time.
 const first_seed = 1
 
-data Repair { seed: Int, seated: List<Int> = [], water: Int = 0, wager: Ledger? = none }
+// Starting over keeps the seed, so it's `attempt` that tells the new mend from one that another tab
+// still has open.
+data Repair {
+  seed: Int,
+  attempt: Int = 0,
+  seated: List<Int> = [],
+  water: Int = 0,
+  wager: Ledger? = none,
+}
+
 Repair is Json
 
 // `repairs` has one for each pot that's been tried, by its name, and `scores` has the best wager
@@ -24,7 +33,7 @@ pub type Shelf {
   }
   // Whichever tab saves, and however old its mend is, no pot loses its break, a shard, any water or
   // anything that has happened in its wager.
-  claim every method except [forget] {
+  claim every method except [forget, start_over] {
     every name, earlier in old @repairs {
       @repairs.get(name) is some(later) and later.goes_on_from(earlier)
     }
@@ -34,22 +43,28 @@ pub Shelf is Json
 
 spec fn Repair.goes_on_from(self, earlier: Repair) -> Bool {
   @seed == earlier.seed
+    and @attempt == earlier.attempt
     and @water >= earlier.water
     and every shard in earlier.seated { @seated.has(shard) }
     and if earlier.wager is some(before) { @wager is some(after) and after.goes_on_from(before) }
 }
 
+fn Repair.is_for(self, game: Play) -> Bool { @seed == game.seed and @attempt == game.attempt }
+
 pub fn Shelf.new() -> Shelf { Shelf {} }
 
-// Adds a mend's work to what's saved, unless another tab has broken the pot again since.
+// Adds a mend's work to what's saved, unless another tab has since broken the pot again or started
+// it over.
 pub fn Shelf.keep(edit self, game: Play) {
   spec name = game.pot.name
-  spec earlier = (old @repairs).get(name) else Repair { seed: game.seed }
+  spec earlier = (old @repairs).get(name) else Repair { seed: game.seed, attempt: game.attempt }
+  spec is_same_mend = earlier.seed == game.seed and earlier.attempt == game.attempt
 
   // It has all of this mend's work.
-  claim if earlier.seed == game.seed {
+  claim if is_same_mend {
     @repairs.get(name) is some(kept)
       and kept.seed == game.seed
+      and kept.attempt == game.attempt
       and kept.water >= game.mend.water
       and every shard in 1..game.mend.seated.size {
         kept.seated.has(shard) or not game.mend.seated[shard]
@@ -64,7 +79,7 @@ pub fn Shelf.keep(edit self, game: Play) {
     }
   }
 
-  claim if earlier.seed == game.seed and game.wager is some(wager) {
+  claim if is_same_mend and game.wager is some(wager) {
     @repairs.get(name)?.wager is some(kept) and kept.has_all_of(wager.ledger)
   }
 
@@ -72,12 +87,12 @@ pub fn Shelf.keep(edit self, game: Play) {
   claim every other: Text {
     @scores.get(other) == (old @scores).get(other)
       or (other == name
-        and earlier.seed == game.seed
+        and is_same_mend
         and @scores.get(name) == game.score()
         and earlier.is_known_to(game))
   }
 
-  claim if game.score() is some(score) and earlier.seed == game.seed and earlier.is_known_to(game) {
+  claim if game.score() is some(score) and is_same_mend and earlier.is_known_to(game) {
     @best(game.pot) is some(best) and best >= score
   }
 
@@ -86,13 +101,14 @@ pub fn Shelf.keep(edit self, game: Play) {
     and kept.water <= max(earlier.water, game.mend.water)
     and every shard in kept.seated { earlier.seated.has(shard) or game.mend.seated[shard] }
 
-  // None of it goes to another break, or another pot.
-  claim if earlier.seed != game.seed { @repairs.get(name) == earlier }
+  // None of it goes to another break, another attempt or another pot.
+  claim if not is_same_mend { @repairs.get(name) == earlier }
   claim every other, repair in old @repairs { other == name or @repairs.get(other) == repair }
 
   @chosen = game.pot
-  edit repair = @repairs.get_or_insert(game.pot.name, Repair { seed: game.seed })
-  if repair.seed != game.seed { return }
+  edit repair =
+    @repairs.get_or_insert(game.pot.name, Repair { seed: game.seed, attempt: game.attempt })
+  if not repair.is_for(game) { return }
   repair.seated += game.scattered.filter(
     shard => game.mend.seated[shard] and not repair.seated.has(shard)
   )
@@ -133,6 +149,36 @@ pub fn Shelf.forget(edit self, pot: Pot) {
   _ = @repairs.swap_remove(pot.name)
 }
 
+// Takes a pot's mend apart and ends any wager, unless another tab has broken the pot again since.
+// Each tab then catches up, including the one that asked.
+pub fn Shelf.start_over(edit self, game: Play) {
+  spec name = game.pot.name
+  spec earlier = (old @repairs).get(name) else Repair { seed: game.seed }
+
+  // The break is kept, with none of its mending, as a later attempt.
+  claim if earlier.seed == game.seed {
+    @repairs.get(name) is some(fresh)
+      and fresh == Repair { seed: game.seed, attempt: fresh.attempt }
+      and fresh.attempt > max(earlier.attempt, game.attempt)
+  } else {
+    @repairs.get(name) == earlier
+  }
+
+  // The other pots and the best scores are as they were.
+  claim every other: Text {
+    other == name or @repairs.get(other) == (old @repairs).get(other)
+  }
+
+  claim identical(@scores, old @scores)
+
+  @chosen = game.pot
+  edit repair = @repairs.get_or_insert(game.pot.name, Repair { seed: game.seed })
+  if repair.seed != game.seed { return }
+
+  // The save is behind this tab if it has been cleared, or written by an older page.
+  repair = Repair { seed: game.seed, attempt: max(repair.attempt, game.attempt) + 1 }
+}
+
 pub fn Shelf.resume(self, pot: Pot) -> Play {
   // A wager comes back with every cost and call, or else lost. An ordinary mend stays one.
   claim if @repairs.get(pot.name)?.wager is some(saved) {
@@ -142,28 +188,31 @@ pub fn Shelf.resume(self, pot: Pot) -> Play {
   }
 
   repair = @repairs.get(pot.name) else return Play.dropped(pot, first_seed)
-  var game = Play(pot, repair.seed)
+  var game = Play(pot, repair.seed, attempt: repair.attempt)
   game.replay(repair.seated, repair.water, ledger: repair.wager)
   game
 }
 
-// Brings a mend up to date with what other tabs have saved, which may be a new break.
+// Brings a mend up to date with what's been saved, which may be a new break or a new attempt.
 pub fn Shelf.catch_up(self, edit game: Play) {
-  // Only a new break takes anything from the mend.
+  // Only a new break or starting over takes anything from the mend.
   claim game.mend.goes_on_from(old game.mend)
-    or (@repairs.get((old game).pot.name) is some(saved) and saved.seed != old game.seed)
+    or (@repairs.get((old game).pot.name) is some(saved)
+      and (saved.seed != old game.seed or saved.attempt != old game.attempt))
 
   // The wager takes in every other tab's costs and calls, and keeps its own.
   claim if @repairs.get((old game).pot.name)?.wager is some(saved) {
     game.wager is some(wager) and (wager.is_lost() or wager.ledger.has_all_of(saved))
   }
 
-  claim if (old game).wager is some(earlier) and game.seed == old game.seed {
+  claim if (old game).wager is some(earlier)
+      and game.seed == old game.seed
+      and game.attempt == old game.attempt {
     game.wager is some(later) and later.goes_on_from(earlier)
   }
 
   repair = @repairs.get(game.pot.name) else return
-  if repair.seed == game.seed {
+  if repair.is_for(game) {
     game.replay(
       repair.seated,
       max(repair.water, game.mend.water) - game.mend.water,

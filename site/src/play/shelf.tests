@@ -46,33 +46,50 @@ test "catching up leaves a shard in the hand, unless the other tab has seated th
   }
 }
 
-type Deed = seat(u8) | pour(u8) | break_again | catch_up
+type Deed = seat(u8) | pour(u8) | break_again | start_over | catch_up
 type Deeds = List<(Bool, Deed)> where it.size <= 16
 
-// The model is one mend, which takes the work of any tab that has its break.
-test "two tabs that act in any order lose nothing of the newest break" (deeds: Deeds) {
+// The model is one mend, which takes the work of any tab that has seen it since it was last broken
+// or started over.
+test "two tabs that act in any order lose nothing of the newest mend, and bring back no older one" (
+  deeds: Deeds,
+) {
   set_time_limit(120s)
   var model = Play(:water, 1), kept = Shelf()
-  var tabs = [model, model]
+  var tabs = [model, model], has_seen = [true, true]
   kept.keep(model)
   for (is_first, deed) in deeds {
-    edit game = tabs[if is_first { 0 } else { 1 }]
+    mover = if is_first { 0 } else { 1 }
+    edit game = tabs[mover]
     match deed {
       :seat(choice) => {
         shard = 1 + Int(choice) % 10
-        if try_to_seat(edit game, shard) and game.seed == model.seed { model.replay([shard], 0) }
+        if try_to_seat(edit game, shard) and has_seen[mover] { model.replay([shard], 0) }
       }
       :pour(steps) => {
         game.replay([], 10 * Int(steps))
-        if game.seed == model.seed { model.replay([], game.mend.water - model.mend.water) }
+        if has_seen[mover] { model.replay([], game.mend.water - model.mend.water) }
       }
       :break_again => {
         model = Play(:water, model.seed + 1)
         game = copy model
         kept.forget(:water)
+        has_seen = [is_first, not is_first]
+      }
+      :start_over => {
+        if game.seed == model.seed {
+          model = Play(:water, model.seed)
+          has_seen = [false, false]
+        }
+
+        kept.start_over(game)
+        kept.catch_up(edit game)
+        has_seen[mover] = true
+        expect game.mend == model.mend
       }
       :catch_up => {
         kept.catch_up(edit game)
+        has_seen[mover] = true
         expect game.mend == model.mend
       }
     }
@@ -191,4 +208,81 @@ test "a shard that's waiting goes on the ghost when another tab calls it, or los
   kept.keep(other)
   kept.catch_up(edit game)
   expect game.trial() is not none
+}
+
+fn start_over(edit kept: Shelf, edit game: Play) {
+  kept.start_over(game)
+  kept.catch_up(edit game)
+}
+
+// What the player can see or feel of a play.
+fn expect_alike(game: Play, first: Play) {
+  expect game.mend == first.mend and game.models == first.models
+  expect (game.scattered, game.twists, game.facing) == (first.scattered, first.twists, first.facing)
+  expect game.hand is none and game.pouring == :idle and not game.has_just_seated
+  expect game.wager is none
+}
+
+test "starting over gives any break back as it first lay, to be mended and filled again" (
+  pot: Pot,
+  seed: u32,
+  is_wager: Bool,
+  row: u8,
+) {
+  set_time_limit(180s)
+  first = Play.dropped(pot, seed, is_wager: is_wager)
+  var game = copy first, kept = Shelf()
+  for height in [Int(row) % 60, 60] {
+    mend_to(edit game, height)
+    spill(edit game)
+    game.pick_next()
+    game.spin(5)
+    game.turn_pot(15.0)
+    kept.keep(game)
+    expect game.mend.water >= 100 * height
+    start_over(edit kept, edit game)
+    expect_alike(game, first)
+  }
+
+  expect json.decode<Shelf>(json.encode(kept)).resume(pot) == game
+}
+
+test "starting over keeps a break that was saved with a sliver, and one that was never saved" {
+  var kept = json.decode<Shelf>(each(`{"repairs": {"wisdom": {"seed": 20557}}}`, `{}`))
+  first = kept.resume(:wisdom)
+  var game = copy first
+  mend_to(edit game, 20)
+  start_over(edit kept, edit game)
+  expect_alike(game, first)
+  expect kept.chosen == :wisdom
+}
+
+test "a pot can be started over again after its save has been cleared" {
+  var game = Play(:water, 7)
+  for _ in 0..2 {
+    var kept = Shelf()
+    mend_to(edit game, 20)
+    start_over(edit kept, edit game)
+    expect_alike(game, Play(:water, 7))
+  }
+}
+
+test "starting over keeps the best score, and no tab can bring the wager back or win it later" {
+  var kept = Shelf(), game = wagered()
+  kept.keep(won_with(2, 9))
+  kept.forget(:water)
+  for shard in 1..=each(0, 1, 4) { miscall(edit game, shard) }
+  kept.keep(game)
+  var sleeper = copy game
+  start_over(edit kept, edit game)
+  mend_to(edit sleeper, 60)
+  spill(edit sleeper)
+  kept.keep(sleeper)
+  expect not kept.has_dropped(sleeper)
+  expect_alike(kept.resume(:water), wagered())
+
+  mend_to(edit game, 60)
+  spill(edit game)
+  kept.keep(game)
+  expect kept.best(:water) == 2
 }
