@@ -43,7 +43,8 @@ body { background: var(--night); }
     #321f1c 0 68px, #962822 0 96px, #321f1c 0 102px) bottom / 100% 4px no-repeat;
 }
 
-h1 { margin: 0 auto 0 0; font-size: 1.6rem; white-space: nowrap; }
+/* The title takes two lines, if need be, before any button has to move. */
+h1 { flex: 1; margin: 0; font-size: 1.6rem; line-height: 1; }
 
 .segmented button { flex-direction: column; gap: 0; line-height: 1; }
 .best { color: var(--gold); font-size: 0.7rem; line-height: 1; }
@@ -276,6 +277,14 @@ dialog.help { width: 42rem; }
     height: auto;
   }
 
+  /* A phone has no tooltips, so this keeps its words, on two lines, and gives up its icon. */
+  .start-over { flex: none; width: min-content; padding: 0 0.45rem; font-size: 0.75rem; line-height: 1; white-space: normal; }
+  .start-over svg { display: none; }
+
+  /* The look makes buttons larger on a touch screen, and the header has no room for that here. */
+  .segmented button { padding-inline: 0.4rem; font-size: 0.875rem; }
+  h1 { font-size: 3vw; }
+
   .silk { grid-row-end: -1; }
   .controls { padding-inline: 0.4rem; }
   .advice, .recital p { font-size: 1rem; }
@@ -295,6 +304,7 @@ dialog.help { width: 42rem; }
 }
 
 @media (max-width: 22rem) {
+  h1 { font-size: 1.1rem; }
   .advice { height: 3.6em; }
   .moves { gap: 0.4rem; }
   .moves .icon { width: 2.1rem; min-width: 0; }
@@ -315,8 +325,9 @@ dialog.help { width: 42rem; }
   }
 
   .game > header { flex-wrap: nowrap; gap: 0; padding: 0 0.6rem 4px; }
-  .game > header .segmented { order: 0; width: auto; }
+  .game > header .segmented { order: 0; width: auto; margin-inline: 0.3rem; }
   .segmented button { flex: none; }
+  .start-over { height: 2.2rem; min-height: 0; }
   h1 { font-size: clamp(1rem, 3vw, 1.4rem); }
 
   .silk { grid-row-end: -1; }

@@ -18,10 +18,12 @@ claim never uses Play.replay except [Shelf.resume, Shelf.catch_up]
 
 // No button throws a mend away unless the player has agreed, or no shard is seated or called.
 claim before game.break_again(_) { dialog.confirm returned true or Play.is_begun returned false }
+claim before game.start_over(_) { dialog.confirm returned true or Play.is_begun returned false }
 
 // Nothing else drops a pot, or takes one out of the save.
 claim never uses Play.dropped except [game.break_again, Shelf.resume]
 claim never uses Shelf.forget except [game.break_again]
+claim never uses Shelf.start_over except [game.start_over]
 
 // A key that has nothing to do is left to the browser, so that the arrows can still scroll.
 live usable = help.commands.filter(command => game.can_make(command.id))

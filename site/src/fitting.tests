@@ -78,7 +78,7 @@ fn is_on_stage(solid: Model, camera: Camera, stage: BoundingBox) -> Bool {
 
 fn expect_playable_in(window: BoundingBox, ama: Player) {
   moves = Move.all.filter(move => move is not (:call_low | :call_middle | :call_high))
-  for target in [css("#stage"), css(".advice"), "Take the wager"]
+  for target in [css("#stage"), css(".advice"), "Take the wager", "Start over", "Break it again"]
       + moves.map(move => "{move.label}") {
     expect is_within(ama.tab.bounding_box(target), window)
   }
@@ -151,7 +151,9 @@ test "in any window, each dialog opens at its heading, and can be closed" {
   ama.resume(:water, 1)
   for (width, height) in windows {
     ama.tab.resize(width, height)
-    for (open, close) in [("How to mend", "Back to the pot"), ("Break it again", "Cancel")] {
+    for (open, close) in [
+      ("How to mend", "Back to the pot"), ("Break it again", "Cancel"), ("Start over", "Cancel"),
+    ] {
       ama.tab.click(open)
       wait(500ms)
       box = ama.tab.bounding_box(css("dialog"))
@@ -238,4 +240,24 @@ test "on a phone, the threads stay in view when the page is scrolled to its end"
   wait(1s)
   expect is_within(ama.tab.bounding_box(css(".proverbs")), window_of(width, height))
   expect is_within(ama.tab.bounding_box(css(".threads")), window_of(width, height))
+}
+
+test "on the smallest phones, Start over is in view and in words, and the keys can press it" {
+  set_time_limit(120s)
+  (width, height) = each((320, 568), (568, 320))
+  var ama = Player(width: width, height: height, has_touch: each(false, true))
+  ama.resume(:water, 1)
+  box = ama.tab.bounding_box("Start over")
+  expect is_within(box, window_of(width, height)) and ama.tab.texts("Start over") == ["Start over"]
+  header = css(".game > header")
+  expect not ama.tab.overflows_horizontally(header)
+  expect is_within(ama.tab.bounding_box(css("h1")), ama.tab.bounding_box(header))
+  others = ama.tab.bounding_boxes(css("#stage, h1, .segmented, button"))
+  expect others.filter(other => other.overlaps(box)) == [box]
+
+  // It comes after the three pots.
+  for _ in 0..4 { ama.tab.press("tab") }
+  expect ama.tab.is_focused("Start over")
+  for key in ["enter", "tab", "enter"] { ama.tab.press(key) }
+  expect ama.advice().starts_with("Anansi’s pot has fallen")
 }

@@ -83,6 +83,28 @@ fn break_again(is_wager: Bool) {
   @current = dropped
 }
 
+pub action ask_to_start_over() {
+  skip if running
+
+  wake_up()
+  asked_about = copy @current
+  detail = "The shards will be the same, and your mending will be lost."
+  if not asked_about.is_begun()
+      or await dialog.confirm(
+        "Start this pot over?",
+        detail: if asked_about.is_wagering() { "{detail} This ends the wager." } else { detail },
+        accept: "Take it apart",
+        is_destructive: true,
+      ) {
+    start_over(asked_about)
+  }
+}
+
+fn start_over(game: Play) {
+  @saved.change(it => it.start_over(game))
+  catch_up()
+}
+
 // Each move has a button and a key.
 pub table Move | label: Str           | keys: Str {
   next         | "Next shard"         | "n"

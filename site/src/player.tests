@@ -12,8 +12,9 @@ import ./rules/pots { Pot }
 
 pub data Player { tab: BrowserTab, twin: Play }
 
-pub fn Player.new(width: Int = 920, height: Int = 560) -> Player {
+pub fn Player.new(width: Int = 920, height: Int = 560, has_touch: Bool = false) -> Player {
   tab = open_blank_tab()
+  if has_touch { tab.add_touch_screen() }
   tab.resize(width, height)
   tab.set_frame_rate(4)
   tab.visit("/")
@@ -59,6 +60,12 @@ pub fn Player.take_wager(edit self, is_asked: Bool = false) {
   if is_asked { @tab.click("Drop it") }
   wait(3s)
   @twin = @saved().resume(@twin.pot)
+}
+
+pub fn Player.start_over(edit self, is_asked: Bool = true) {
+  @tab.click("Start over")
+  if is_asked { @tab.click("Take it apart") }
+  @twin = Play(@twin.pot, @twin.seed)
 }
 
 pub fn Player.threads(self) -> Text { @tab.texts(css(".threads")).join("") }

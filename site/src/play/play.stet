@@ -54,7 +54,10 @@ pub type Play {
 }
   // No move unseats a shard, lowers the water or changes the pot.
   claim every method {
-    @mend.goes_on_from(old @mend) and @pot == old @pot and @seed == old @seed and @attempt == old @attempt
+    @mend.goes_on_from(old @mend)
+      and @pot == old @pot
+      and @seed == old @seed
+      and @attempt == old @attempt
   }
   // Only a press seats a shard, and only pouring adds water.
   claim every method except [press, replay] { @mend.seated == old @mend.seated }

@@ -67,9 +67,12 @@ pub fn Scene.advance(edit self, game: Play, stage: Layout, seconds: F64) {
   @angle = ease_angle(@angle, angle_of(game.facing), share)
   tilt = if game.pouring == :idle { 0.0 } else { 1.0 }
   @calabash_tilt = ease(@calabash_tilt, tilt, share, 0.01)
-  if game.mend.is_full() and not @is_calm { @seconds_full += seconds }
+
+  // Starting over empties the pot and unseats its shards, which then glide back to the ground.
+  @seconds_full = if game.mend.is_full() and not @is_calm { @seconds_full + seconds } else { 0.0 }
   for edit shard in @shards {
-    if game.mend.seated[shard.number] { shard.seconds_seated += seconds }
+    is_seated = game.mend.seated[shard.number]
+    shard.seconds_seated = if is_seated { shard.seconds_seated + seconds } else { 0.0 }
     shard.pose = shard.pose.toward(resting_pose(game, stage, shard.number), share)
   }
 }

@@ -21,6 +21,9 @@ pub view Header() {
         </button>
       }
     </div>
+    <button class="start-over" data-tip="Keep the same shards" on.click={game.ask_to_start_over()}>
+      <Icon name={icons.undo_2}/>"Start over"
+    </button>
     <Tool label="Break it again" on.click={game.ask_to_break()}><Icon name={icons.hammer}/></Tool>
     <Tool
       label={if sound.is_muted { "Turn sound on" } else { "Turn sound off" }}
