@@ -18,8 +18,9 @@ live saved = storage.slot("shelf", Shelf(), on.outside_change: catch_up())
 
 pub var current = @saved.value.resume(@saved.value.chosen)
 
-// The proverb that's being shown under the stage.
-pub var recited: Text? = none
+// The proverbs that have yet to be read. The first is being shown under the stage.
+var unread: List<Text> = []
+pub live recited: Text? = @unread.first()
 
 pub live pot = @current.pot
 pub live materials = Frozen.of(Materials(@pot))
@@ -37,7 +38,9 @@ fn save() {
 
 fn catch_up() {
   newest = @saved.value
+  attempt = @current.attempt
   newest.catch_up(edit @current)
+  if @current.attempt > attempt { stop_reciting(@pot) }
   if newest.has_dropped(@current) { save() }
 }
 
@@ -208,15 +211,20 @@ pub fn pass_time(seconds: F64) {
 fn announce_rise(from: F64, to: F64) {
   if to.floor() > from.floor() { sound.bubble(to / F64(rows)) }
   for proverb in proverbs_in(@pot) {
-    if from < F64(proverb.row) <= to { recite(proverb.words) }
+    if from < F64(proverb.row) <= to { @unread.push(proverb.words) }
   }
 }
 
 // The water can pass all three proverbs in a few seconds, so they take turns.
-action recite(words: Text) {
-  queue if running
+task recite {
+  restart on @recited
 
-  @recited = words
-  await sleep(reading_time)
-  @recited = none
+  while not @unread.is_empty() {
+    await sleep(reading_time)
+    _ = @unread.remove(0)
+  }
+}
+
+fn stop_reciting(emptied: Pot) {
+  for proverb in proverbs_in(emptied) { @unread.retain(words => words != proverb.words) }
 }

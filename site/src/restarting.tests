@@ -123,3 +123,40 @@ test "starting one pot over leaves another's shards and water" {
     expect ama.saved().resume(:wisdom) == wisdom
   }
 }
+
+// What's shown under the stage in each of the next seconds.
+fn recital(ama: Player, seconds: Int) -> List<Text> {
+  var each_second = List<Text>()
+  for _ in 0..seconds {
+    wait(1s)
+    each_second.append(ama.tab.texts(css(".recital p")))
+  }
+
+  each_second
+}
+
+test "starting over ends its pot's proverbs, and each has its full turn when it's regained" {
+  set_time_limit(180s)
+  var ama = Player()
+  ama.resume(:water, 10)
+  ama.pour(watching: 5500ms)
+  expect ama.tab.count(css(".regained")) == 3 and ama.tab.count(css(".recital p")) == 1
+  ama.start_over()
+  expect ama.tab.count(css(".recital p")) == 0
+
+  // The first proverb comes back before its old turn would have ended.
+  for _ in 0..6 { ama.seat_lowest() }
+  ama.pour(watching: 0s)
+  expect recital(ama, 16)
+    == List.filled(6, "“It is the one who fetches the water who breaks the pot.”")
+}
+
+test "starting over leaves another pot's proverbs to take their turns" {
+  set_time_limit(180s)
+  var ama = Player()
+  ama.resume(:wine, 16)
+  ama.pour(watching: 5500ms)
+  ama.tab.click("Water pot")
+  ama.start_over(is_asked: false)
+  expect Set.of(recital(ama, 16)).size == 3
+}
