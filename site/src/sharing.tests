@@ -157,3 +157,65 @@ test "when nothing more can be saved, a tab keeps its wager's costs" {
   for pot in ["Palm-wine jar", "Water pot"] { ama.tab.click(pot) }
   expect ama.threads() == "1 thread"
 }
+
+test "starting over in one tab empties another that's pouring, and both go on with the new mend" {
+  set_time_limit(180s)
+  var kofi = Player()
+  kofi.resume(:water, 10)
+  var ama = Player()
+  kofi.pour(watching: 2s)
+  expect kofi.tab.count(css(".recital p")) == 1
+  ama.start_over()
+  wait(5s)
+  for player in [kofi, ama] {
+    expect player.tab.texts(css(".liters")) == ["0.0 of 13.4 liters"]
+    expect player.tab.count(css(".recital p, .regained")) == 0
+  }
+
+  ama.seat_lowest()
+  expect kofi.advice().ends_with(" 9 shards to go.") and seated_in_save(ama) == 1
+}
+
+test "a tab that slept through a start over brings back no shard, water or wager" {
+  set_time_limit(120s)
+  var ama = Player()
+  if each(false, true) { ama.resume_wager(:water, row: 29) } else { ama.resume(:water, 6) }
+  var kept = ama.saved()
+  kept.start_over(ama.twin)
+  ama.tab.store(:local, "shelf", json.encode(kept), is_heard: false)
+  ama.pour(watching: 3s)
+  expect ama.tab.count(css(".regained")) == 0 and ama.threads() == ""
+  expect seated_in_save(ama) == 0 and ama.saved().resume(:water).wager is none
+}
+
+test "a tab that was left before the mend began still asks before it starts over" {
+  set_time_limit(120s)
+  ama = Player()
+  seed = each(1, 2)
+  mend_elsewhere(ama, seed, each(false, true))
+  ama.tab.click("Start over")
+  expect seated_in_save(ama) == 6
+  ama.tab.click("Take it apart")
+  expect ama.saved().resume(:water).mend == Play(:water, seed).mend
+}
+
+test "agreeing to start over leaves alone a break that another tab has made meanwhile" {
+  set_time_limit(120s)
+  var ama = Player()
+  ama.resume(:water, 1)
+  ama.tab.click("Start over")
+  mend_elsewhere(ama, 2, each(false, true))
+  ama.tab.click("Take it apart")
+  expect seated_in_save(ama) == 6 and ama.advice().ends_with(" 4 shards to go.")
+}
+
+test "when nothing more can be saved, a tab can still start over" {
+  set_time_limit(120s)
+  var ama = Player()
+  ama.resume(:water, 3)
+  ama.tab.set_storage_full(true)
+  ama.start_over()
+  ama.seat_lowest()
+  for pot in ["Palm-wine jar", "Water pot"] { ama.tab.click(pot) }
+  expect ama.advice().ends_with(" 9 shards to go.")
+}

@@ -93,3 +93,29 @@ test "each thread is seen to go or come, but not again after a reload" {
   for shard in [2, 3] { ama.call(shard, is_right: false) }
   expect tally(ama).0 == 0 and ama.tab.count(css(".silk.lost")) == 1
 }
+
+test "starting over ends a wager that's on, won or lost, and filling it again scores nothing" {
+  set_time_limit(300s)
+  var ama = Player()
+  (mistakes, standing, best) =
+    each((1, "2 threads", ""), (3, "Wager won", "Water pot Best: 2"), (4, "Wager lost", ""))
+  if standing == "Wager won" {
+    play_wager(edit ama, mistakes)
+  } else {
+    ama.resume_wager(:water)
+    for shard in 1..=mistakes { ama.call(shard, is_right: false) }
+  }
+
+  before = ama.saved()
+  ama.tab.click("Start over")
+  expect ama.tab.has_text(css("dialog"), "This ends the wager.") == (standing == "2 threads")
+  ama.tab.click("Cancel")
+  expect ama.threads() == standing and ama.saved() == before
+  ama.start_over()
+  expect ama.threads() == ""
+  ama.tab.reload()
+  while not ama.twin.mend.is_whole() { ama.seat_lowest() }
+  ama.pour(watching: 6s)
+  expect ama.advice().starts_with("It holds to the rim.")
+  expect ama.threads() == "" and best_scores(ama).join("") == best
+}
