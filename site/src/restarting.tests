@@ -160,3 +160,11 @@ test "starting over leaves another pot's proverbs to take their turns" {
   ama.start_over(is_asked: false)
   expect Set.of(recital(ama, 16)).size == 3
 }
+
+test "the help tells starting over from breaking the pot again" {
+  set_time_limit(120s)
+  tab = Player().tab
+  tab.click("How to mend")
+  [step] = tab.texts(css(".help li", showing: "Start over")) else panic("it's in just one step")
+  expect step.contains("the same shards") and step.contains("“Break it again”")
+}

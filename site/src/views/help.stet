@@ -33,6 +33,11 @@ pub view Help(on.close) {
         <li>
           <strong>"Stuck? "</strong> "Ask Anansi, and he’ll hand you the shard for that hole."
         </li>
+        <li>
+          <strong>"Start over "</strong>
+          "to take your mending apart and try the same shards again. It ends any wager. "
+          "The hammer beside it is “Break it again”, which gives new shards."
+        </li>
       </ol>
       <shortcuts.Sheet class="wide-only" commands={@commands}/>
     </div>
