@@ -93,6 +93,21 @@ pub fn Play.new(pot: Pot, seed: Int, attempt: Int = 0) -> Play {
   Play { ..Play.from_pieces(pot, seed, shatter(pot.shape(), pot.loose_shards, seed)), attempt }
 }
 
+// The same shards, of the same pot, in the same spots on the ground and spun the same way.
+pub spec fn Play.lies_like(self, other: Play) -> Bool {
+  identical(@mend, other.mend)
+    and @scattered == other.scattered
+    and @twists == other.twists
+    and identical(@facing, other.facing)
+}
+
+// Any attempt at a break begins just as the break first lay.
+pub proof fn a_seed_gives_its_break_again(pot: Pot, first_seed: Int, is_wager: Bool, attempt: Int) {
+  claim if Play.dropped(pot, first_seed, is_wager: is_wager) returns first {
+    if Play(pot, first.seed, attempt: attempt) returns again { again.lies_like(first) }
+  }
+}
+
 fn Play.from_pieces(pot: Pot, seed: Int, take fracture: Fracture) -> Play {
   shape = pot.shape()
   var rng = random.stream(seed, 1)

@@ -49,6 +49,8 @@ spec fn Repair.goes_on_from(self, earlier: Repair) -> Bool {
     and if earlier.wager is some(before) { @wager is some(after) and after.goes_on_from(before) }
 }
 
+spec fn Repair.is_untouched(self) -> Bool { @seated.is_empty() and @water == 0 and @wager is none }
+
 fn Repair.is_for(self, game: Play) -> Bool { @seed == game.seed and @attempt == game.attempt }
 
 pub fn Shelf.new() -> Shelf { Shelf {} }
@@ -187,6 +189,20 @@ pub fn Shelf.resume(self, pot: Pot) -> Play {
     result.wager is none
   }
 
+  // A mend that's been started over has no shard in or in hand, and no water in it or on its way.
+  claim if @repairs.get(pot.name) is some(saved) and saved.is_untouched() {
+    (result.pot, result.seed, result.attempt) == (pot, saved.seed, saved.attempt)
+      and result.mend.water == 0
+      and result.pouring == :idle
+      and result.hand is none
+      and every shard in 1..result.mend.seated.size { not result.mend.seated[shard] }
+  }
+
+  // It lies as its break first did.
+  claim if @repairs.get(pot.name) is some(saved) and saved.is_untouched() {
+    if Play(pot, saved.seed, attempt: saved.attempt) returns first { result.lies_like(first) }
+  }
+
   repair = @repairs.get(pot.name) else return Play.dropped(pot, first_seed)
   var game = Play(pot, repair.seed, attempt: repair.attempt)
   game.replay(repair.seated, repair.water, ledger: repair.wager)
@@ -199,6 +215,11 @@ pub fn Shelf.catch_up(self, edit game: Play) {
   claim game.mend.goes_on_from(old game.mend)
     or (@repairs.get((old game).pot.name) is some(saved)
       and (saved.seed != old game.seed or saved.attempt != old game.attempt))
+
+  // Once the pot has been started over, a tab has just what a reload would give it.
+  claim if @repairs.get((old game).pot.name) is some(saved) and saved.attempt != old game.attempt {
+    if @resume((old game).pot) returns reloaded { identical(game, reloaded) }
+  }
 
   // The wager takes in every other tab's costs and calls, and keeps its own.
   claim if @repairs.get((old game).pot.name)?.wager is some(saved) {
