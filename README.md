@@ -95,10 +95,12 @@ too, whether it's on, won or lost.
    - Only tested: the page gives this count, and the streams leave the wall at the bottom of each
      leak and never pass through mended clay.
 7. **A seated shard stays seated, and water stays in the pot.**
-   - Proved of every move, and of catching up with another tab, until the pot is broken again.
+   - Proved of every move, and of catching up with another tab, until the pot is broken again or
+     started over.
    - Proved: a save adds just the mend's shards and water, unless another tab has broken that pot
-     again, when it adds none. It takes nothing from what was saved. Only breaking a pot again does
-     that, and only if the player agrees or no shard of this tab's mend is seated or called.
+     again or started it over, when it adds none. It takes nothing from what was saved. Only breaking
+     a pot again or starting over does that, and only if the player agrees or no shard of this tab's
+     mend is seated or called.
    - Only tested: the page saves as it goes, even during a pour, and a save comes back as it was
      left. A tab takes in the others' work, and does so before it decides whether to ask. A save is
      replayed through the rules, so a forged one can't hang a shard in the air or hold water over a
@@ -115,23 +117,33 @@ too, whether it's on, won or lost.
      and the page shows the right threads, zones, marks and cause of a loss.
 9. **No reload, change of pot or second tab gives a thread back, counts one twice, lets you call a
    shard again or revives a lost wager.**
-   - Proved, until the pot is broken again: no move, save or catching up strikes out a cost or a
-     call, or undoes a loss. A wager counts nothing twice, and a save makes nothing up. A wager that's
-     opened or caught up has all the costs and calls that were saved, or else is lost.
+   - Proved, until the pot is broken again or started over, which ends the wager: no move, save or
+     catching up strikes out a cost or a call, or undoes a loss. A wager counts nothing twice, and a
+     save makes nothing up. A wager that's opened or caught up has all the costs and calls that were
+     saved, or else is lost.
    - Only tested: a wager that was on comes back on. The page saves each cost at once, catches up
      before each move, and saves again if another tab saves over it.
 10. **A best score gives way only to a higher one.**
     - Proved: a wager scores just when the pot is full and it isn't lost, and it scores the threads
       left. Nothing lowers a best score, and only a win on that pot raises it.
     - Only tested: the page saves the win, and shows the score on the right pot.
+11. **Starting over gives you exactly the shards that you had, and leaves the other pots alone.**
+    - Proved: it keeps the saved break, with no seated shard, water or wager, and changes no other
+      pot's save and no best score. A tab that catches up or reloads then has the same shards, lying,
+      spun and facing as they first did, with an empty hand and no pour. By rule 2, each seats where
+      it did before. A tab that still has the old mend saves none of it, and scores nothing.
+    - Only tested: the button starts over the pot that's shown, and asks nothing if no shard is seated
+      or called. Declining changes nothing. The shards are drawn as they first were, and the proverbs
+      stop, wait and are shown again.
 
 The rest of the drawing, the advice, the figures and the controls are only tested. That includes the
 clues of a shard's wall and the ghost's bands. Generated moves and two-tab wagers are compared with
 plain models, and the page tests mend a whole pot by dragging, and read back pixels and numbers. In
-16 windows, from 320 by 568 and 568 by 320 up, tests check that the stage, the advice, a proverb and
-every move's button are in view, that nothing overlaps, and that each dialog opens at its heading.
-They check the same of a waiting shard, its marks, its calls and the threads. No test checks how the
-sounds sound, or how the scenery looks.
+16 windows, from 320 by 568 and 568 by 320 up, tests check that the stage, the advice, a proverb,
+"Start over" and every move's button are in view, that nothing overlaps, and that each dialog opens
+at its heading. They check the same of a waiting shard, its marks, its calls and the threads. Those
+windows have a mouse, and only the header is checked with a touch screen's larger buttons. No test
+checks how the sounds sound, or how the scenery looks.
 
 ## Choices that the brief left open
 
@@ -183,6 +195,9 @@ A tab that's still running an older version of the page drops what it doesn't kn
 so reload such tabs. One from before the wager drops wagers and best scores, and a newer tab puts
 back only the wager that it has open. One from before "Start over" drops the record that a pot was
 started over, and can put back the mend that was taken apart.
+
+On the smallest touch screens the moves don't all fit. At 320 by 568 and at 568 by 320, "Pour water"
+takes a little scrolling.
 
 ## The code
 
