@@ -59,14 +59,18 @@ as an ordinary mend.
 ## The rules, and what's proved
 
 A pot's surface is 7,200 patches, in 60 rows. What's proved is proved for any pot and any break. The
-proofs are about calls that return, and don't rule out a panic. The first seven rules hold in a wager
-too, whether it's on, won or lost.
+proofs are about calls that return, and don't rule out a panic. The first seven rules hold in a
+wager too, whether it's on, won or lost.
+
+Rules 7, 9, 10 and 11 share a gap. Their proofs cover what each move, and each change to the save,
+does to the mend or the save that it's given. It's only tested that the page saves as it goes,
+changes the right pot and never replaces the whole save. No proof covers two windows that save at
+once, and **that's known to lose work** (see Limits).
 
 1. **Every patch belongs to exactly one shard.** That's proved.
-   - Checked at every new break: no shard is a sliver, of fewer than 60 patches. If one is, the next
-     seed is tried, and it's proved that only a break that passes is used. A saved break isn't
-     checked.
-   - Only tested, on generated seeds: a fair break is found, and each shard is in one piece.
+   - Checked at every new break: no shard is a sliver, of fewer than 60 patches. If one is, another
+     break is tried, and it's proved that only one that passes is used. A saved break isn't checked.
+   - Only tested, on random breaks: one with no sliver is found, and each shard is in one piece.
 2. **A shard seats only where its curve and its broken edges agree with its neighbors.**
    - Proved: it seats just when it's upright, in the place that it broke from, and beside a seated
      shard. A press seats the shard in the hand just when it fits, and seats no other.
@@ -74,17 +78,18 @@ too, whether it's on, won or lost.
 3. **A shard rocks visibly where its curve is wrong.**
    - Proved: the shard on the ghost is given a rock of at least 4 degrees if it's askew or at the
      wrong height, and none otherwise.
-   - Only tested: finding the height at which it lies, and that it's drawn tipping that far each way,
-     every second. On the first breaks, that moves each shard at least 3 pixels on a laptop, and 1 on
-     the smallest phone. One shard's rocking is measured on the page, with and without reduced
-     motion.
+   - Only tested: finding the height at which it lies, and that it's drawn tipping that far each
+     way, every second. On the first breaks, that moves each shard at least 3 pixels on a laptop,
+     and 1 on the smallest phone. One shard's rocking is measured on the page, with and without
+     reduced motion.
 4. **Water never stands above the lowest hole that remains.**
-   - Proved, counting in rows. None is spilled until it reaches a hole or the rim, and Anansi doesn't
-     stop before then. A pot counts as full just when it has no hole and can hold no more.
-   - Only tested: the water climbs as he pours, a later row is higher on these three pots, and the
-     water and the holes are drawn at their rows. The water's pixels are read from the side and from
-     above, through whole mends. Only running water is drawn any higher: Anansi's jet, and a stream
-     as it crosses a leak's sloping broken face.
+   - Proved, counting in rows. None is spilled until it reaches a hole or the rim, and a pour
+     doesn't end by itself before then. A pot counts as full just when it has no hole and can hold
+     no more.
+   - Only tested: the water climbs as Anansi pours, a later row is higher on these three pots, and
+     the water and the holes are drawn at their rows. The water's pixels are read from the side and
+     from above, through whole mends. Only running water is drawn any higher: Anansi's jet, and a
+     stream as it crosses a leak's sloping broken face.
 5. **A mend can't get stuck.**
    - Proved: the shard for the lowest hole will always seat in its place, and it's the one that
      Anansi hands over.
@@ -97,44 +102,47 @@ too, whether it's on, won or lost.
 7. **A seated shard stays seated, and water stays in the pot.**
    - Proved of every move, and of catching up with another tab, until the pot is broken again or
      started over.
-   - Proved: a save adds just the mend's shards and water, unless another tab has broken that pot
-     again or started it over, when it adds none. It takes nothing from what was saved. Only breaking
-     a pot again or starting over does that, and only if the player agrees or no shard of this tab's
+   - Proved: saving a mend adds just its shards and water, and takes nothing away. It adds nothing
+     if the save shows that another tab has broken that pot again or started it over.
+   - Proved: a pot is broken again or started over only if you agree, or if no shard of this tab's
      mend is seated or called.
-   - Only tested: the page saves as it goes, even during a pour, and a save comes back as it was
-     left. A tab takes in the others' work, and does so before it decides whether to ask. A save is
-     replayed through the rules, so a forged one can't hang a shard in the air or hold water over a
-     hole.
+   - Only tested: a save comes back as it was left, even from the middle of a pour. A tab takes in
+     the others' work, and does so before it decides whether to ask. A forged save can't hang a
+     shard in the air or hold water over a hole.
 8. **A wager's threads are those you began with, plus those earned, less those spent.**
    - Proved: each pot's stake, and what each call, press, question to Anansi and pour does to the
      threads. Every other move is free. A cost loses the wager just when it's more than is left.
-   - Proved: a call is right just when a quarter of the shard lies in that zone, and every shard has a
-     right call. While a wager is on, no shard is tried on the ghost or seated by a press until it's
-     called, and the advice says only whether it rocks.
-   - Proved: a failed press is free only if the shard lies just where the last one failed. Only
-     tested: it costs again if the shard has been moved and brought back.
+   - Proved: a call is right just when a quarter of the shard lies in that zone, and every shard has
+     a right call. While a wager is on, no shard is tried on the ghost or seated by a press until
+     it's called. Once it's on the ghost, the advice says only whether it rocks.
+   - A failed press is free only if the shard hasn't moved since the last one failed. The cost is
+     proved, but telling whether the shard has moved is only tested.
    - Only tested: letting go presses nothing in, the figures and the advice's color are held back,
      and the page shows the right threads, zones, marks and cause of a loss.
 9. **No reload, change of pot or second tab gives a thread back, counts one twice, lets you call a
    shard again or revives a lost wager.**
-   - Proved, until the pot is broken again or started over, which ends the wager: no move, save or
-     catching up strikes out a cost or a call, or undoes a loss. A wager counts nothing twice, and a
-     save makes nothing up. A wager that's opened or caught up has all the costs and calls that were
-     saved, or else is lost.
+   - Proved: no move, save or catching up with another tab removes a cost or a call, or undoes a
+     loss. Only breaking the pot again or starting over does, since that ends the wager.
+   - Proved: a wager counts nothing twice, and saving adds no cost or call that wasn't made. After a
+     reload or catching up, it has all the costs and calls that were saved, or else is lost.
    - Only tested: a wager that was on comes back on. The page saves each cost at once, catches up
      before each move, and saves again if another tab saves over it.
 10. **A best score gives way only to a higher one.**
     - Proved: a wager scores just when the pot is full and it isn't lost, and it scores the threads
-      left. Nothing lowers a best score, and only a win on that pot raises it.
-    - Only tested: the page saves the win, and shows the score on the right pot.
+      left. Saving a mend raises a best score only for a win on that pot. Saving, breaking a pot
+      again and starting over never lower one.
+    - Only tested: the page saves the win, and shows the score on the right pot. Breaking a pot
+      again raises no score.
 11. **Starting over gives you exactly the shards that you had, and leaves the other pots alone.**
     - Proved: it keeps the saved break, with no seated shard, water or wager, and changes no other
-      pot's save and no best score. A tab that catches up or reloads then has the same shards, lying,
-      spun and facing as they first did, with an empty hand and no pour. By rule 2, each seats where
-      it did before. A tab that still has the old mend saves none of it, and scores nothing.
-    - Only tested: the button starts over the pot that's shown, and asks nothing if no shard is seated
-      or called. Declining changes nothing. The shards are drawn as they first were, and the proverbs
-      stop, wait and are shown again.
+      pot's save and no best score.
+    - Proved: a tab that catches up or reloads then has the same shards, lying, spun and facing as
+      they first did, with an empty hand and no pour. By rule 2, each seats where it did before.
+    - Proved: once a tab reads that the pot was started over, it saves none of the old mend, and
+      scores nothing for it.
+    - Only tested: the button starts over the pot that's shown, and asks nothing if no shard is
+      seated or called. Declining changes nothing. The shards are drawn as they first were, and the
+      proverbs stop, wait and are shown again.
 
 The rest of the drawing, the advice, the figures and the controls are only tested. That includes the
 clues of a shard's wall and the ghost's bands. Generated moves and two-tab wagers are compared with
@@ -190,6 +198,10 @@ The owner has settled these:
 - The wager has a line of its own, which takes a little height from the stage on an upright phone.
 
 ## Limits
+
+Play in one window at a time. While water is climbing in one, what you do in another can be lost
+with no warning, even on a different pot. A seated shard, a wager's cost, a new wager and "Start
+over" have all been undone that way. This is a bug, and REVIEWS.md has the cases.
 
 A tab that's still running an older version of the page drops what it doesn't know of when it saves,
 so reload such tabs. One from before the wager drops wagers and best scores, and a newer tab puts
