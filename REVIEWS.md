@@ -80,3 +80,53 @@ program has none of them, and README.md is corrected in the next commit.
 - Breaking one pot again forgets all three (rule 7).
 - `Shelf.forget` gives a pot a best score that nobody won (rule 10).
 - Putting a shard down stops the pour (rule 4).
+
+## 2027-01-08, of 253e7fe
+
+This second review looked where the first didn't, in the site that `stet build` makes, in headless
+Chromium. It found one more bug, which loses no work. The program wasn't changed, so the bug above is
+still open.
+
+### Bug: after the browser resets its graphics, the pot and its shards are invisible
+
+5 of 5 tries. A browser wipes its canvases when its graphics process restarts, as it may after a
+driver's reset, or on a phone that's short of memory. Here the restart was forced.
+
+- Input: start Chromium with `--use-gl=angle --use-angle=swiftshader --enable-unsafe-swiftshader
+  --ignore-gpu-blocklist --enable-gpu-rasterization`, so that its canvases are accelerated. Open the
+  page in a fresh profile, at 1000 by 620, and wait until the shards lie still. Send the DevTools
+  command `Browser.crashGpuProcess`.
+- Right: once the browser has restored the canvases, the pot and its 10 shards are seen again. The
+  puzzle is played by looking at them.
+- Seen: the canvases are restored, and Anansi and the cut pot come back. The pot, its ghost, every
+  shard and the scenery don't, even a minute later. Only the shards' shadows and an oval at the rim
+  are left. No error is shown, and the advice goes on as before.
+- Turning the pot brings back only the pot, and taking a shard only that shard. "Start over" doesn't
+  bring back the rest, nor does leaving the tab and returning. A reload, a resize or another pot does.
+
+### For the owner to decide
+
+- **Should a reload keep a tab's own pot?** README.md says that each tab has its own choice of pot.
+  Choose the Palm-wine jar in one tab and the Pot of wisdom in another, and reload the first. It shows
+  the Pot of wisdom. The jar's mend is kept.
+- **Should "Drop it" lie under "Take the wager" on short phones?** With touch it does at 320 by 568,
+  360 by 560 and 375 by 553. A quick double tap is ignored. But a second tap in the same spot, just
+  over half a second after the first, agrees, and a full Pot of wisdom is gone (9 of 9 at 360 by 560).
+
+### Also tried, with nothing found
+
+- The ticket's cases 1 to 4, comparing the pixels of the shards on the ground.
+- About 450 random actions in two tabs, with only one showing at a time. Each pot's threads, water,
+  proverbs and best scores were the same after each of 56 reloads.
+- Seating a shard while another tab is hidden or frozen in the middle of a pour. The bug above didn't
+  show (0 of 6).
+- A store that's really full and then has room again, and closing and reopening the browser.
+- Eleven things done between two failed presses in a wager. Just those that moved the shard cost.
+- Holding Enter or Space on each button that throws a mend away, a dialog that opens under a held
+  finger, letting go outside the stage, and changing pots with a shard in the hand.
+- 77 sizes, with a mouse and with touch, with best scores, and with no wager, a waiting shard or a
+  lost wager. With touch, the last row of moves also takes scrolling from 545 to 640 wide by 545.
+- Windows from 1 by 1 to 7680 by 4320, forced colors, printing, and memory over 120 changes of pot.
+- Notes are started while the sound is on, and none once it's off.
+
+Not tried: other browsers, a real phone or graphics card, a screen reader, and listening to the sounds.
