@@ -171,8 +171,10 @@ checks how the sounds sound, or how the scenery looks.
 - A seated shard can't be taken off, and water can't be emptied, except by breaking the pot again or
   starting over.
 - All of a browser's tabs share one mend of each pot, and each shows the others' shards, water and
-  new breaks as they come. Each tab has its own hand and its own choice of pot. Starting over in one
-  tab starts that pot over in all of them.
+  new breaks as they come. Starting over in one tab starts that pot over in all of them.
+- Each tab has its own hand and its own choice of pot, and a reload keeps that choice. A new tab
+  opens on the pot that was last chosen or played. Any move is play, and so is breaking a pot again
+  or starting over. A reload isn't, and nor is water that goes on climbing.
 - Breaking a pot again, for a wager or not, asks first unless no shard has been seated or called. So
   does starting over. If another tab breaks the pot while you're being asked whether to start over,
   its new break is left alone.

@@ -1,5 +1,6 @@
 // Which pot a tab opens on.
-import test_tabs { BrowserTab, css, open_blank_tab, wait }
+import random
+import test_tabs { BrowserTab, css, open_blank_tab, role, wait }
 import ./rules/pots { Pot }
 
 with test_tabs
@@ -21,55 +22,60 @@ test "a reload keeps a tab's own pot, and a new tab opens on the one that was la
   (first, second) = (new_tab(), new_tab())
   first.click("Palm-wine jar")
   second.click("Pot of wisdom")
-  expect pot_in(new_tab()) == :wisdom
+  expect pot_in_new_tab() == :wisdom
   for tab in [first, second] { tab.reload() }
   expect pot_in(first) == :wine and pot_in(second) == :wisdom
 }
 
-type Deed = choose(Pot) | pour | take_shard | touch_stage | break_again | start_over | reload
-type Deeds = List<(Bool, Deed)> where it.size <= 6
+fn pot_in_new_tab() -> Pot? {
+  tab = new_tab()
+  pot = pot_in(tab)
+  tab.close()
+  pot
+}
+
+type Deed = choose | pour | take_shard | touch_stage | break_again | start_over | reload
 
 // A reload isn't playing, and nor is water that goes on climbing by itself.
-fn expect_pots_after(deeds: [(Bool, Deed)]) {
+test "whatever two tabs do, each keeps its pot, and a new one opens on the last that was played" {
+  set_time_limit(300s)
   tabs = [new_tab(), new_tab()]
-  var own = [Pot.water, :water], last = Pot.water
-  for (is_first, deed) in deeds {
-    mover = if is_first { 0 } else { 1 }
-    tab = tabs[mover]
+  tabs[1].click("Palm-wine jar")
+  var own = [Pot.water, :wine], last = Pot.wine
+  var rng = random.new(each(0..2)), deeds = List.filled_by(Deed.all.size, i => Deed.all[i])
+  rng.shuffle(edit deeds)
+  for turn, deed in deeds {
+    (mover, tab) = (turn % 2, tabs[turn % 2])
     match deed {
-      :choose(pot) => {
-        tab.click(pot.title)
-        own[mover] = pot
+      :choose => {
+        own[mover] = Pot.all[rng.below(3)]
+        tab.click(own[mover].title)
       }
       :pour => tab.press("p")
       :take_shard => tab.press("n")
       :touch_stage => tab.tap(css("#stage"))
-      :break_again => tab.click("Break it again")
+      :break_again => tab.click(role(:button, "Break it again"))
       :start_over => tab.click("Start over")
       :reload => tab.reload()
     }
 
     if deed != :reload { last = own[mover] }
+    wait(1s)
+    expect pot_in_new_tab() == last
   }
 
-  wait(2s)
   for i, tab in tabs {
     tab.reload()
     expect pot_in(tab) == own[i]
   }
-
-  expect pot_in(new_tab()) == last
 }
 
-test "whatever two tabs do, each keeps its pot, and a new one opens on the last that was played" (
-  deeds: Deeds,
-) {
-  set_time_limit(180s)
-  expect_pots_after(deeds)
-}
-
-test "any kind of play marks a pot as the last, but water that's still climbing doesn't" {
-  set_time_limit(180s)
-  deed = each(Deed.choose(:water), :take_shard, :touch_stage, :break_again, :start_over)
-  expect_pots_after([(false, :choose(:wine)), (false, :pour), (true, deed)])
+test "an older page's save opens on its pot, which the tab keeps though it never chose it" {
+  set_time_limit(120s)
+  first = open_blank_tab()
+  first.store(:local, "shelf", `{"chosen":"wine","repairs":{"wine":{"seed":1}}}`)
+  first.visit("/")
+  new_tab().click("Water pot")
+  first.reload()
+  expect pot_in(first) == :wine
 }

@@ -16,7 +16,11 @@ const reading_time = 6s
 
 live saved = storage.slot("shelf", Shelf(), on.outside_change: catch_up())
 
-pub var current = @saved.value.resume(@saved.value.chosen)
+// A tab keeps its own pot, and a new tab opens on the last that was chosen or played in any.
+live last_pot = storage.slot("last-pot", @saved.value.chosen, shows_notice: false)
+live own_pot = storage.slot("own-pot", @last_pot.value, area: :tab, shows_notice: false)
+
+pub var current = @saved.value.resume(@own_pot.value)
 
 // The proverbs that have yet to be read. The first is being shown under the stage.
 var unread: List<Text> = []
@@ -30,6 +34,14 @@ pub fn best_on(wanted: Pot) -> Int? { @saved.value.best(wanted) }
 pub fn stage_of(width: F64, height: F64) -> Layout {
   Layout(width, height, @current.mend.shape, @pot.loose_shards)
 }
+
+task keep_own_pot {
+  restart on @pot
+
+  @own_pot.set(@pot)
+}
+
+fn note_play() { @last_pot.set(@pot) }
 
 fn save() {
   latest = @current
@@ -51,6 +63,7 @@ fn wake_up() {
 }
 
 pub fn choose(chosen: Pot) {
+  @last_pot.set(chosen)
   if chosen == @pot { return }
 
   // This tab may have the only record of a cost.
@@ -76,6 +89,7 @@ pub action ask_to_break(is_wager: Bool = false) {
 }
 
 fn break_again(is_wager: Bool) {
+  note_play()
   dropped = Play.dropped(@pot, Random.below(1_000_000_000), is_wager: is_wager)
   @saved.change(it => {
     it.forget(dropped.pot)
@@ -104,6 +118,7 @@ pub action ask_to_start_over() {
 }
 
 fn start_over(game: Play) {
+  note_play()
   @saved.change(it => it.start_over(game))
   catch_up()
 }
@@ -137,6 +152,8 @@ pub fn can_make(move: Move) -> Bool {
 }
 
 pub fn make(move: Move) {
+  note_play()
+
   // A wager's move is judged by the newest save, and dropped if that has a new break.
   seed = @current.seed
   if @current.is_wagering() { wake_up() }
@@ -173,6 +190,7 @@ fn press() {
 }
 
 pub fn grab(event: PointerEvent) -> Grip {
+  note_play()
   stage = stage_of(event.width, event.height)
   take_hold(edit @current, stage, Point { x: event.x, y: event.y })
 }

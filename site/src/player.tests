@@ -47,6 +47,8 @@ pub fn Player.open_twin(self) {
   var kept = Shelf()
   kept.keep(@twin)
   @tab.store(:local, "shelf", json.encode(kept))
+  @tab.store(:local, "last-pot", json.encode(@twin.pot))
+  @tab.store(:tab, "own-pot", json.encode(@twin.pot))
   @tab.reload()
   wait(1s)
 }

@@ -21,7 +21,7 @@ data Repair {
 Repair is Json
 
 // `repairs` has one for each pot that's been tried, by its name, and `scores` has the best wager
-// that's been won on each.
+// that's been won on each. Only older pages set `chosen`, to the pot that they last saved.
 pub type Shelf {
   pub readonly chosen: Pot = :water,
   repairs: Map<Text, Repair> = Map(),
@@ -107,7 +107,6 @@ pub fn Shelf.keep(edit self, game: Play) {
   claim if not is_same_mend { @repairs.get(name) == earlier }
   claim every other, repair in old @repairs { other == name or @repairs.get(other) == repair }
 
-  @chosen = game.pot
   edit repair =
     @repairs.get_or_insert(game.pot.name, Repair { seed: game.seed, attempt: game.attempt })
   if not repair.is_for(game) { return }
@@ -173,7 +172,6 @@ pub fn Shelf.start_over(edit self, game: Play) {
 
   claim identical(@scores, old @scores)
 
-  @chosen = game.pot
   edit repair = @repairs.get_or_insert(game.pot.name, Repair { seed: game.seed })
   if repair.seed != game.seed { return }
 
