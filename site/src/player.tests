@@ -12,8 +12,8 @@ import ./rules/pots { Pot }
 
 pub data Player { tab: BrowserTab, twin: Play }
 
-pub fn Player.new(width: Int = 920, height: Int = 560, has_touch: Bool = false) -> Player {
-  tab = open_blank_tab()
+pub fn Player.new(width: Int = 920, height: Int = 560, has_touch: Bool = false, browser: Str = "tab") -> Player {
+  tab = open_blank_tab(browser: browser)
   if has_touch { tab.add_touch_screen() }
   tab.resize(width, height)
   tab.set_frame_rate(4)
