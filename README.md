@@ -64,8 +64,7 @@ wager too, whether it's on, won or lost.
 
 Rules 7, 9, 10 and 11 share a gap. Their proofs cover what each move, and each change to the save,
 does to the mend or the save that it's given. It's only tested that the page saves as it goes,
-changes the right pot and never replaces the whole save. No proof covers two windows that save at
-once, and **that's known to lose work** (see Limits).
+changes the right pot and never replaces the whole save. Rule 12 covers windows that save at once.
 
 1. **Every patch belongs to exactly one shard.** That's proved.
    - Checked at every new break: no shard is a sliver, of fewer than 60 patches. If one is, another
@@ -125,8 +124,8 @@ once, and **that's known to lose work** (see Limits).
      loss. Only breaking the pot again or starting over does, since that ends the wager.
    - Proved: a wager counts nothing twice, and saving adds no cost or call that wasn't made. After a
      reload or catching up, it has all the costs and calls that were saved, or else is lost.
-   - Only tested: a wager that was on comes back on. The page saves each cost at once, catches up
-     before each move, and saves again if another tab saves over it.
+   - Only tested: a wager that was on comes back on. The page saves each cost at once, and catches
+     up before each move.
 10. **A best score gives way only to a higher one.**
     - Proved: a wager scores just when the pot is full and it isn't lost, and it scores the threads
       left. Saving a mend raises a best score only for a win on that pot. Saving, breaking a pot
@@ -143,6 +142,16 @@ once, and **that's known to lose work** (see Limits).
     - Only tested: the button starts over the pot that's shown, and asks nothing if no shard is
       seated or called. Declining changes nothing. The shards are drawn as they first were, and the
       proverbs stop, wait and are shown again.
+12. **No other window undoes your work, unless you break that pot again or start it over there.**
+    Each save is a new copy under a name of its own, and all the copies are read as one.
+    - Proved: reading two copies as one keeps every shard, cost, call, best score and drop of water
+      that either has, and adds none. Just the later mend is kept if a pot has been broken again or
+      started over, and a new break or a fresh start always counts as later than what it replaces.
+    - Proved: a save removes only the copies that it's told were read, and only once its own is
+      stored. Nothing else writes to the browser's storage, but for the choices of pot and sound.
+    - Only tested: no name is used twice, a new copy has all that those it removes had, and windows
+      end up showing the same pots. Page tests hold back two windows' writes, and
+      test/two_windows.py acts in one real window while another pours.
 
 The rest of the drawing, the advice, the figures and the controls are only tested. That includes the
 clues of a shard's wall and the ghost's bands. Generated moves and two-tab wagers are compared with
@@ -172,6 +181,8 @@ checks how the sounds sound, or how the scenery looks.
   starting over.
 - All of a browser's tabs share one mend of each pot, and each shows the others' shards, water and
   new breaks as they come. Starting over in one tab starts that pot over in all of them.
+- If two windows break a pot at the same instant, the break with the higher seed is kept in both. A
+  new break also wins over starting over at the same instant.
 - Each tab has its own hand and its own choice of pot, and a reload keeps that choice. A new tab
   opens on the pot that was last chosen or played. Any move is play, and so is breaking a pot again
   or starting over. A reload isn't, and nor is water that goes on climbing.
@@ -201,14 +212,10 @@ The owner has settled these:
 
 ## Limits
 
-Play in one window at a time. While water is climbing in one, what you do in another can be lost
-with no warning, even on a different pot. A seated shard, a wager's cost, a new wager and "Start
-over" have all been undone that way. This is a bug, and REVIEWS.md has the cases.
-
-A tab that's still running an older version of the page drops what it doesn't know of when it saves,
-so reload such tabs. One from before the wager drops wagers and best scores, and a newer tab puts
-back only the wager that it has open. One from before "Start over" drops the record that a pot was
-started over, and can put back the mend that was taken apart.
+A tab that's still running an older version of the page sees nothing that newer tabs save, so reload
+such tabs. Newer tabs do take in what it saves, but not on a pot that they've broken again, or have
+started over since. If it breaks a pot again, either break may be kept. Older tabs can also still
+save over each other.
 
 On the smallest touch screens the moves don't all fit. At 320 by 568 and at 568 by 320, "Pour water"
 takes a little scrolling.
@@ -222,6 +229,7 @@ takes a little scrolling.
 | render/ | Solid shards and their paint, filled into pixels with no help from the browser |
 | scene/ | What's drawn on the 2D canvases |
 | views/, game.stet | The markup, and the page's state |
+| saves.stet | The copies of the save in the browser's storage |
 
 The page uses Stet's look, icons, dialog, tooltips, shortcuts and gestures. It leaves out zoomable,
 since a drag here turns the pot, and toasts, since they float over the page and a phone has no spare

@@ -226,6 +226,23 @@ aside h2, .reading h2 {
 .gauge { display: flex; flex-wrap: wrap; justify-content: space-between; align-items: baseline; }
 #section { width: 100%; height: 10rem; }
 
+.unsaved {
+  position: fixed;
+  inset: auto 1rem 1rem;
+  z-index: 2;
+  display: flex;
+  align-items: center;
+  gap: 1rem;
+  width: fit-content;
+  margin-inline: auto;
+  padding: 0.6rem 1rem;
+  border-radius: var(--radius);
+  background: var(--cream);
+  color: var(--night);
+}
+
+.unsaved button { flex: none; color: inherit; }
+
 dialog { background: var(--panel); color: var(--cream); }
 dialog.help { width: 42rem; }
 .help h2 { font: 600 1.4rem var(--font-heading); outline: none; }

@@ -4,6 +4,7 @@ import widgets/tooltips
 import ./game
 import ./play/play { Play }
 import ./play/shelf { Shelf }
+import ./saves
 import ./views/controls { Controls }
 import ./views/header { Header }
 import ./views/help
@@ -11,6 +12,7 @@ import ./views/inspector { Inspector }
 import ./views/progress { Progress }
 import ./views/silk { Silk }
 import ./views/stage { Stage }
+import ./sound
 
 // Only a save may bring back a break unchecked, or seat shards that the player isn't pressing.
 claim never uses Play.new except [Shelf.resume]
@@ -22,8 +24,16 @@ claim before game.start_over(_) { dialog.confirm returned true or Play.is_begun 
 
 // Nothing else drops a pot, or takes one out of the save.
 claim never uses Play.dropped except [game.break_again, Shelf.resume]
-claim never uses Shelf.forget except [game.break_again]
+claim never uses Shelf.break_again except [game.break_again]
 claim never uses Shelf.start_over except [game.start_over]
+
+// Nothing writes where another window could write over it, but for the choices of pot and sound.
+claim never uses Storage.set except [
+  saves.replace_copies,
+  game.note_play,
+  game.keep_own_pot,
+  sound.toggle,
+]
 
 // A key that has nothing to do is left to the browser, so that the arrows can still scroll.
 live usable = help.commands.filter(command => game.can_make(command.id))
@@ -47,7 +57,19 @@ view Page() {
       <Inspector/>
       <Progress/>
     </aside>
+    if saves.has_failed { <Unsaved/> }
     <dialog.ConfirmDialog/>
     <tooltips.Tooltips/>
   </main>
+}
+
+view Unsaved() {
+  var is_dismissed = false
+
+  if not @is_dismissed {
+    <div class="unsaved" role="alert">
+      <span>"Your changes couldn't be saved on this device."</span>
+      <button class="link" on.click={@is_dismissed = true}>"Dismiss"</button>
+    </div>
+  }
 }

@@ -5,22 +5,22 @@ import ./play/grip { Grip, take_hold }
 import ./play/layout { Layout }
 import ./play/play { Play, column_step, row_step }
 import ./play/proverbs { proverbs_in }
-import ./play/shelf { Shelf }
 import ./render/paint { Materials }
 import ./render/space { Point }
 import ./rules/grid { rows }
 import ./rules/pots { Pot }
+import ./saves
 import ./sound
 
 const reading_time = 6s
 
-live saved = storage.slot("shelf", Shelf(), on.outside_change: catch_up())
+live other_tabs = storage.watch("shelf", on.outside_change: wake_up())
 
 // A tab keeps its own pot, and a new tab opens on the last that was chosen or played in any.
-live last_pot = storage.slot("last-pot", @saved.value.chosen, shows_notice: false)
+live last_pot = storage.slot("last-pot", saves.shelf.chosen, shows_notice: false)
 live own_pot = storage.slot("own-pot", @last_pot.value, area: :tab, shows_notice: false)
 
-pub var current = @saved.value.resume(@own_pot.value)
+pub var current = saves.shelf.resume(@own_pot.value)
 
 // The proverbs that have yet to be read. The first is being shown under the stage.
 var unread: List<Text> = []
@@ -29,7 +29,7 @@ pub live recited: Text? = @unread.first()
 pub live pot = @current.pot
 pub live materials = Frozen.of(Materials(@pot))
 
-pub fn best_on(wanted: Pot) -> Int? { @saved.value.best(wanted) }
+pub fn best_on(wanted: Pot) -> Int? { saves.shelf.best(wanted) }
 
 pub fn stage_of(width: F64, height: F64) -> Layout {
   Layout(width, height, @current.mend.shape, @pot.loose_shards)
@@ -41,34 +41,31 @@ task keep_own_pot {
   @own_pot.set(@pot)
 }
 
-fn note_play() { @last_pot.set(@pot) }
+fn note_play(played: Pot) { @last_pot.set(played) }
 
 fn save() {
-  latest = @current
-  @saved.change(it => it.keep(latest))
+  saves.change(it => it.keep(@current))
+  catch_up()
 }
 
 fn catch_up() {
-  newest = @saved.value
   attempt = @current.attempt
-  newest.catch_up(edit @current)
+  saves.shelf.catch_up(edit @current)
   if @current.attempt > attempt { stop_reciting(@pot) }
-  if newest.has_dropped(@current) { save() }
+  if saves.shelf.has_dropped(@current) { save() }
 }
 
 // A tab that's been asleep may have missed another's saves.
 fn wake_up() {
-  @saved.read_again()
+  saves.read_again()
   catch_up()
 }
 
 pub fn choose(chosen: Pot) {
-  @last_pot.set(chosen)
+  note_play(chosen)
   if chosen == @pot { return }
 
-  // This tab may have the only record of a cost.
-  if @current.wager is not none { wake_up() }
-  @current = @saved.value.resume(chosen)
+  @current = saves.shelf.resume(chosen)
   save()
 }
 
@@ -89,14 +86,13 @@ pub action ask_to_break(is_wager: Bool = false) {
 }
 
 fn break_again(is_wager: Bool) {
-  note_play()
+  note_play(@pot)
   dropped = Play.dropped(@pot, Random.below(1_000_000_000), is_wager: is_wager)
-  @saved.change(it => {
-    it.forget(dropped.pot)
+  saves.change(it => {
+    it.break_again(dropped.pot, dropped.seed)
     it.keep(dropped)
   })
 
-  // This comes last, since a save first catches up with any other tab's break.
   @current = dropped
 }
 
@@ -118,8 +114,8 @@ pub action ask_to_start_over() {
 }
 
 fn start_over(game: Play) {
-  note_play()
-  @saved.change(it => it.start_over(game))
+  note_play(@pot)
+  saves.change(it => it.start_over(game))
   catch_up()
 }
 
@@ -152,7 +148,7 @@ pub fn can_make(move: Move) -> Bool {
 }
 
 pub fn make(move: Move) {
-  note_play()
+  note_play(@pot)
 
   // A wager's move is judged by the newest save, and dropped if that has a new break.
   seed = @current.seed
@@ -190,7 +186,7 @@ fn press() {
 }
 
 pub fn grab(event: PointerEvent) -> Grip {
-  note_play()
+  note_play(@pot)
   stage = stage_of(event.width, event.height)
   take_hold(edit @current, stage, Point { x: event.x, y: event.y })
 }

@@ -52,13 +52,13 @@ test "the last pot, once it's full, is only played again if the player agrees" {
 
 test "each drop breaks the pot in a new way" {
   set_time_limit(120s)
-  tab = Player().tab
-  saves = List.filled_by(3, _ => {
-    tab.click("Break it again")
-    tab.stored(:local, "shelf") else panic("nothing was saved")
+  ama = Player()
+  seeds = List.filled_by(3, _ => {
+    ama.tab.click("Break it again")
+    ama.saved().resume(:water).seed
   })
 
-  expect Set.of(saves).size == 3
+  expect Set.of(seeds).size == 3
 }
 
 test "changing pots empties the hand and stops the water" {
@@ -105,4 +105,54 @@ test "the sound stays off after a reload" {
   tab.reload()
   tab.click("Turn sound on")
   expect tab.is_visible("Turn sound off")
+}
+
+test "a save from when all tabs shared one key opens with all that it has, and is built on" {
+  set_time_limit(120s)
+  var ama = Player()
+  water = `"water":{"seed":1,"attempt":2,"seated":[4,8],"water":1400}`
+  wine = `"wine":{"seed":77,"wager":{"entries":[{"favor":3}]}}`
+  older = `{"chosen":"water","repairs":{` + "{water},{wine}" + `},"scores":{"wisdom":4}}`
+  ama.tab.store(:local, "shelf", older, is_heard: false)
+  ama.tab.reload()
+  ama.twin.replay([4, 8], 1400)
+  ama.seat_lowest()
+  expect ama.advice().starts_with("It’s in! 7 shards to go.")
+  ama.tab.reload()
+  expect ama.saved().resume(:water).mend == ama.twin.mend
+  expect ama.tab.texts(css(".liters")) == ["0.2 of 13.4 liters"]
+  expect ama.tab.texts(css(".segmented button", showing: "Best")) == ["Pot of wisdom Best: 4"]
+  ama.tab.click("Palm-wine jar")
+  expect ama.threads() == "2 threads" and ama.saved().resume(:wine).seed == 77
+  ama.start_over()
+  ama.tab.reload()
+  expect ama.threads() == "" and ama.tab.stored(:local, "shelf") == older
+}
+
+test "saving leaves one copy however long it goes on, and leaves alone one that it can't read" {
+  set_time_limit(120s)
+  var ama = Player()
+  ama.resume(:water, 10)
+  ama.tab.store(:local, "shelf/torn", `{"repairs":`)
+  ama.pour(watching: 3s)
+  expect ama.copies().size == 2 and ama.copies().has("shelf/torn")
+}
+
+test "a save that fails is reported and loses nothing, and the next one that works has it all" {
+  set_time_limit(120s)
+  warning = "Your changes couldn't be saved on this device."
+  var ama = Player()
+  ama.resume(:water, 3)
+  before = ama.saved()
+  ama.tab.set_storage_full(true)
+  ama.seat_lowest()
+  expect ama.tab.is_visible(warning) and ama.saved() == before
+  if each(false, true) {
+    ama.tab.click("Dismiss")
+    expect not ama.tab.is_visible(warning)
+  }
+
+  ama.tab.set_storage_full(false)
+  ama.tab.click("Palm-wine jar")
+  expect not ama.tab.is_visible(warning) and ama.saved().resume(:water).mend.loose_count() == 6
 }

@@ -12,7 +12,12 @@ import ./rules/pots { Pot }
 
 pub data Player { tab: BrowserTab, twin: Play }
 
-pub fn Player.new(width: Int = 920, height: Int = 560, has_touch: Bool = false, browser: Str = "tab") -> Player {
+pub fn Player.new(
+  width: Int = 920,
+  height: Int = 560,
+  has_touch: Bool = false,
+  browser: Str = "tab",
+) -> Player {
   tab = open_blank_tab(browser: browser)
   if has_touch { tab.add_touch_screen() }
   tab.resize(width, height)
@@ -46,15 +51,30 @@ pub fn Player.resume_wager(edit self, pot: Pot, row: Int = 0) {
 pub fn Player.open_twin(self) {
   var kept = Shelf()
   kept.keep(@twin)
-  @tab.store(:local, "shelf", json.encode(kept))
+  for name in @copies() { @tab.store(:local, name, none, is_heard: false) }
+  @save_elsewhere(kept, is_heard: false)
   @tab.store(:local, "last-pot", json.encode(@twin.pot))
   @tab.store(:tab, "own-pot", json.encode(@twin.pot))
   @tab.reload()
   wait(1s)
 }
 
+pub fn Player.copies(self) -> List<Text> {
+  @tab.stored_keys(:local).filter(name => name.starts_with("shelf"))
+}
+
 pub fn Player.saved(self) -> Shelf {
-  json.decode<Shelf>(@tab.stored(:local, "shelf") else panic("nothing was saved"))
+  var kept = Shelf()
+  for name in @copies() {
+    kept.add(json.decode<Shelf>(@tab.stored(:local, name) else panic("it was just listed")))
+  }
+
+  kept
+}
+
+// Leaves a copy of the shelf, as another tab would.
+pub fn Player.save_elsewhere(self, kept: Shelf, is_heard: Bool = true) {
+  @tab.store(:local, "shelf/{Random.below(1_000_000_000)}", json.encode(kept), is_heard: is_heard)
 }
 
 pub fn Player.take_wager(edit self, is_asked: Bool = false) {

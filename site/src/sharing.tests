@@ -1,5 +1,4 @@
 // Several tabs of one browser, which share its save.
-import json
 import test_tabs { css, wait }
 import ./play/mender { mend_to, miscall }
 import ./play/play { Play }
@@ -16,10 +15,7 @@ fn mend_elsewhere(ama: Player, seed: Int, is_asleep: Bool) {
   save_elsewhere(ama, game, is_asleep)
 }
 
-fn seated_in_save(ama: Player) -> Int {
-  saved = ama.tab.stored(:local, "shelf") else panic("nothing was saved")
-  10 - json.decode<Shelf>(saved).resume(:water).mend.loose_count()
-}
+fn seated_in_save(ama: Player) -> Int { 10 - ama.saved().resume(:water).mend.loose_count() }
 
 test "pouring in a tab that was left on an old break doesn't lose the mend of the new one" {
   set_time_limit(120s)
@@ -83,9 +79,10 @@ test "when nothing more can be saved, a tab keeps its own work and its own new b
 }
 
 fn save_elsewhere(ama: Player, game: Play, is_asleep: Bool) {
-  var kept = Shelf()
+  var kept = ama.saved()
+  if kept.resume(game.pot).seed != game.seed { kept.break_again(game.pot, game.seed) }
   kept.keep(game)
-  ama.tab.store(:local, "shelf", json.encode(kept), is_heard: not is_asleep)
+  ama.save_elsewhere(kept, is_heard: not is_asleep)
 }
 
 test "two tabs share a wager's costs, and earn one thread when they pour at the same time" {
@@ -133,15 +130,16 @@ test "a tab that was asleep spends nothing of a newer wager" {
   expect ama.threads() == "3 threads" and ama.saved().resume(:water).seed == 2
 }
 
-test "a cost that another tab saves over, in the same instant, is saved again" {
+test "a cost is kept, though another tab saves in the same instant without it" {
   set_time_limit(120s)
   var ama = Player()
   ama.resume_wager(:water)
   ama.call(1, is_right: false)
-  var game = copy ama.twin
+  var game = copy ama.twin, unaware = Shelf()
   miscall(edit game, 2)
+  unaware.keep(game)
   is_asleep = each(false, true)
-  save_elsewhere(ama, game, is_asleep)
+  ama.save_elsewhere(unaware, is_heard: not is_asleep)
   if is_asleep { ama.tab.click("Palm-wine jar") }
   ama.tab.reload()
   ama.tab.click("Water pot")
@@ -182,7 +180,7 @@ test "a tab that slept through a start over brings back no shard, water or wager
   if each(false, true) { ama.resume_wager(:water, row: 29) } else { ama.resume(:water, 6) }
   var kept = ama.saved()
   kept.start_over(ama.twin)
-  ama.tab.store(:local, "shelf", json.encode(kept), is_heard: false)
+  ama.save_elsewhere(kept, is_heard: false)
   ama.pour(watching: 3s)
   expect ama.tab.count(css(".regained")) == 0 and ama.threads() == ""
   expect seated_in_save(ama) == 0 and ama.saved().resume(:water).wager is none
@@ -218,4 +216,18 @@ test "when nothing more can be saved, a tab can still start over" {
   ama.seat_lowest()
   for pot in ["Palm-wine jar", "Water pot"] { ama.tab.click(pot) }
   expect ama.advice().ends_with(" 9 shards to go.")
+}
+
+test "two tabs that spend the last thread in the same instant lose the wager, for good" {
+  set_time_limit(120s)
+  var ama = Player()
+  ama.resume_wager(:water)
+  var game = copy ama.twin, unaware = Shelf()
+  for shard in 1..=2 { ama.call(shard, is_right: false) }
+  for shard in 3..=4 { miscall(edit game, shard) }
+  unaware.keep(game)
+  ama.save_elsewhere(unaware)
+  expect ama.threads() == "Wager lost"
+  ama.tab.reload()
+  expect ama.threads() == "Wager lost"
 }

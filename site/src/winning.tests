@@ -1,4 +1,3 @@
-import json
 import test_tabs { css, wait }
 import ./play/mender { mend_to, miscall }
 import ./player { Player }
@@ -36,7 +35,7 @@ fn play_wager(edit ama: Player, mistakes: Int) {
   mend_to(edit ama.twin, 60)
   var kept = ama.saved()
   kept.keep(ama.twin)
-  ama.tab.store(:local, "shelf", json.encode(kept))
+  ama.save_elsewhere(kept)
   ama.pour(watching: 6s)
 }
 

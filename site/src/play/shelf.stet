@@ -8,9 +8,10 @@ import ./play { Play }
 // Each pot breaks in the same way for everyone, the first time.
 const first_seed = 1
 
-// Starting over keeps the seed, so it's `attempt` that tells the new mend from one that another tab
-// still has open.
+// `breaks` counts the times that the pot has been broken again. Starting over keeps the seed, so
+// it's `attempt` that tells the new mend from one that another tab still has open.
 data Repair {
+  breaks: Int = 0,
   seed: Int,
   attempt: Int = 0,
   seated: List<Int> = [],
@@ -31,9 +32,15 @@ pub type Shelf {
   claim every method {
     every name, earlier in old @scores { @scores.get(name) is some(later) and later >= earlier }
   }
+  // A pot's work gives way only to a later break or a later attempt.
+  claim every method {
+    every name, earlier in old @repairs {
+      @repairs.get(name) is some(later) and later.covers(earlier)
+    }
+  }
   // Whichever tab saves, and however old its mend is, no pot loses its break, a shard, any water or
   // anything that has happened in its wager.
-  claim every method except [forget, start_over] {
+  claim every method except [break_again, start_over, add] {
     every name, earlier in old @repairs {
       @repairs.get(name) is some(later) and later.goes_on_from(earlier)
     }
@@ -42,11 +49,24 @@ pub type Shelf {
 pub Shelf is Json
 
 spec fn Repair.goes_on_from(self, earlier: Repair) -> Bool {
-  @seed == earlier.seed
+  @breaks == earlier.breaks
+    and @seed == earlier.seed
     and @attempt == earlier.attempt
     and @water >= earlier.water
     and every shard in earlier.seated { @seated.has(shard) }
     and if earlier.wager is some(before) { @wager is some(after) and after.goes_on_from(before) }
+}
+
+// Of two breaks that were made at the same instant, the higher seed counts as the later.
+fn Repair.rank(self) -> (Int, Int, Int) { (@breaks, @seed, @attempt) }
+
+// It's a later mend than the other, or it's the same one and has all of its work.
+spec fn Repair.covers(self, other: Repair) -> Bool {
+  @rank() > other.rank()
+    or (@rank() == other.rank()
+      and @water >= other.water
+      and every shard in other.seated { @seated.has(shard) }
+      and if other.wager is some(theirs) { @wager is some(ours) and ours.has_all_of(theirs) })
 }
 
 spec fn Repair.is_untouched(self) -> Bool { @seated.is_empty() and @water == 0 and @wager is none }
@@ -132,7 +152,7 @@ fn Repair.is_known_to(self, game: Play) -> Bool {
   game.wager is some(wager) and wager.ledger.has_all_of(saved)
 }
 
-// Whether another tab has saved over some of this wager, as it can when both save at once.
+// Whether the save lacks some of this wager, as it does if two tabs' costs have together lost it.
 pub fn Shelf.has_dropped(self, game: Play) -> Bool {
   if game.wager is none { return false }
   var mended = copy self
@@ -142,12 +162,59 @@ pub fn Shelf.has_dropped(self, game: Play) -> Bool {
 
 pub fn Shelf.best(self, pot: Pot) -> Int? { @scores.get(pot.name) }
 
-// Throws a pot's mend away, to make room for a new break.
-pub fn Shelf.forget(edit self, pot: Pot) {
-  claim not @repairs.has(pot.name)
-  claim every other, repair in old @repairs { other == pot.name or @repairs.get(other) == repair }
+// Takes in all that another copy of the save has.
+pub fn Shelf.add(edit self, other: Shelf) {
+  claim every name, theirs in other.repairs {
+    @repairs.get(name) is some(ours) and ours.covers(theirs)
+  }
 
-  _ = @repairs.swap_remove(pot.name)
+  claim every name, theirs in other.scores { @scores.get(name) is some(best) and best >= theirs }
+
+  // It makes up no best score.
+  claim every name, best in @scores {
+    (old @scores).get(name) == best or other.scores.get(name) == best
+  }
+
+  for name, theirs in other.repairs { @repairs.get_or_insert(name, theirs).add(theirs) }
+  for name, theirs in other.scores {
+    edit best = @scores.get_or_insert(name, theirs)
+    best = max(best, theirs)
+  }
+}
+
+fn Repair.add(edit self, other: Repair) {
+  // Nothing of an earlier mend gets into a later one.
+  claim if old @rank() > other.rank() { self == old self }
+  claim if old @rank() < other.rank() { self == other }
+
+  // Two copies of one mend give the work of both, and no more.
+  claim if old @rank() == other.rank() { @goes_on_from(old self) and @covers(other) }
+  claim @water == old @water or @water == other.water
+  claim every shard in @seated { (old @seated).has(shard) or other.seated.has(shard) }
+  claim if @wager is some(kept) {
+    every entry in kept.entries {
+      (old @wager is some(ours) and ours.entries.has(entry))
+        or (other.wager is some(theirs) and theirs.entries.has(entry))
+    }
+  }
+
+  if other.rank() > @rank() { self = other }
+  if other.rank() != @rank() { return }
+  @seated += other.seated.filter(shard => not @seated.has(shard))
+  @water = max(@water, other.water)
+  theirs = other.wager else return
+  var ledger = @wager else Ledger {}
+  ledger.add(theirs)
+  @wager = ledger
+}
+
+// Throws a pot's mend away, for a new break that has none of its work.
+pub fn Shelf.break_again(edit self, pot: Pot, seed: Int) {
+  claim @repairs.get(pot.name) is some(fresh) and fresh == Repair { breaks: fresh.breaks, seed }
+  claim every other, repair in old @repairs { other == pot.name or @repairs.get(other) == repair }
+  claim identical(@scores, old @scores)
+
+  @repairs[pot.name] = Repair { breaks: (@repairs.get(pot.name)?.breaks else 0) + 1, seed }
 }
 
 // Takes a pot's mend apart and ends any wager, unless another tab has broken the pot again since.
@@ -159,7 +226,7 @@ pub fn Shelf.start_over(edit self, game: Play) {
   // The break is kept, with none of its mending, as a later attempt.
   claim if earlier.seed == game.seed {
     @repairs.get(name) is some(fresh)
-      and fresh == Repair { seed: game.seed, attempt: fresh.attempt }
+      and fresh == Repair { breaks: earlier.breaks, seed: game.seed, attempt: fresh.attempt }
       and fresh.attempt > max(earlier.attempt, game.attempt)
   } else {
     @repairs.get(name) == earlier
@@ -176,7 +243,8 @@ pub fn Shelf.start_over(edit self, game: Play) {
   if repair.seed != game.seed { return }
 
   // The save is behind this tab if it has been cleared, or written by an older page.
-  repair = Repair { seed: game.seed, attempt: max(repair.attempt, game.attempt) + 1 }
+  attempt = max(repair.attempt, game.attempt) + 1
+  repair = Repair { breaks: repair.breaks, seed: game.seed, attempt }
 }
 
 pub fn Shelf.resume(self, pot: Pot) -> Play {

@@ -29,7 +29,7 @@ test "a stale tab doesn't undo another's work, until the pot is broken again" {
   kept.keep(mended([]))
   kept.keep(Play(:water, 2))
   expect kept.resume(:water).mend.is_full()
-  kept.forget(:water)
+  kept.break_again(:water, 2)
   kept.keep(Play(:water, 2))
   kept.keep(mended(List.filled_by(10, i => i + 1)))
   expect kept.resume(:water) == Play(:water, 2)
@@ -73,7 +73,7 @@ test "two tabs that act in any order lose nothing of the newest mend, and bring 
       :break_again => {
         model = Play(:water, model.seed + 1)
         game = copy model
-        kept.forget(:water)
+        kept.break_again(:water, model.seed)
         has_seen = [is_first, not is_first]
       }
       :start_over => {
@@ -178,12 +178,13 @@ fn won_with(score: Int, seed: Int) -> Play {
 test "a pot's best score outlasts new breaks, and gives way only to a higher one" {
   var kept = Shelf()
   for seed, (score, best) in [(2, 2), (5, 5), (4, 5)] {
-    kept.forget(:water)
-    kept.keep(won_with(score, seed))
+    game = won_with(score, seed)
+    kept.break_again(:water, game.seed)
+    kept.keep(game)
     expect kept.best(:water) == best
   }
 
-  kept.forget(:water)
+  kept.break_again(:water, 9)
   kept.keep(Play(:water, 9))
   expect Pot.all.map(pot => json.decode<Shelf>(json.encode(kept)).best(pot))
     == [some(5), none, none]
@@ -269,7 +270,7 @@ test "a pot can be started over again after its save has been cleared" {
 test "starting over keeps the best score, and no tab can bring the wager back or win it later" {
   var kept = Shelf(), game = wagered()
   kept.keep(won_with(2, 9))
-  kept.forget(:water)
+  kept.break_again(:water, game.seed)
   for shard in 1..=each(0, 1, 4) { miscall(edit game, shard) }
   kept.keep(game)
   var sleeper = copy game
@@ -284,4 +285,37 @@ test "starting over keeps the best score, and no tab can bring the wager back or
   spill(edit game)
   kept.keep(game)
   expect kept.best(:water) == 2
+}
+
+fn sum_of(first: Shelf, second: Shelf) -> Shelf {
+  var sum = copy first
+  sum.add(second)
+  sum
+}
+
+test "copies that were saved at once give the same pot, whichever is read first" {
+  var start = Shelf()
+  start.keep(wagered())
+  var seater = copy start, spender = copy start, restarter = copy start
+  var breaker = copy start, other_breaker = copy start, game = wagered()
+  seater.keep(mended([4, 8]))
+  miscall(edit game, 1)
+  spender.keep(game)
+  for _ in 0..2 { restarter.start_over(game) }
+  breaker.break_again(:water, 0)
+  other_breaker.break_again(:water, 7)
+
+  // Each pair has the seed, the loose shards and any threads that are right.
+  for (first, second, right) in [
+    (seater, spender, (1, 8, 2)),
+    (spender, restarter, (1, 10, 0)),
+    (seater, breaker, (0, 10, 0)),
+    (restarter, breaker, (0, 10, 0)),
+    (breaker, other_breaker, (7, 10, 0)),
+  ] {
+    for sum in [sum_of(first, second), sum_of(second, first)] {
+      pot = sum.resume(:water)
+      expect (pot.seed, pot.mend.loose_count(), threads_of(pot) else 0) == right
+    }
+  }
 }
