@@ -114,3 +114,13 @@ class Window:
 
     def text(self, selector):
         return self.run(f"document.querySelector({json.dumps(selector)})?.textContent ?? ''")
+
+    def make_shard_lie_still(self):
+        """It has to be from the lower half of the pot."""
+        for _ in range(24):
+            advice = self.text(".advice")
+            if "It rocks" not in advice:
+                return
+            is_askew = "Spin it" in advice or "upside down" in advice
+            self.click("Spin left" if is_askew else "Slide down")
+        raise AssertionError(f"the shard never lay still: {advice}")

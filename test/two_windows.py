@@ -36,10 +36,7 @@ def expect(seen, right):
 def seat_a_shard(browser):
     a, b = open_both(browser, {"seed": 1})
     b.click("Ask Anansi")
-    while any(fault in b.text(".advice") for fault in ["Spin it", "upside down"]):
-        b.click("Spin left")
-    while "It rocks" in b.text(".advice"):
-        b.click("Slide down")
+    b.make_shard_lie_still()
     pour(a)
     b.click("Press in")
     wait_for_end_of_pour(a)
