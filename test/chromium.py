@@ -78,7 +78,8 @@ class Window:
 
     def __init__(self, browser, width=1000, height=620, shelf=None):
         target = browser.call("Target.createTarget", url="about:blank", newWindow=True)
-        attached = browser.call("Target.attachToTarget", targetId=target["targetId"], flatten=True)
+        self.target = target["targetId"]
+        attached = browser.call("Target.attachToTarget", targetId=self.target, flatten=True)
         self.call = functools.partial(browser.call, session=attached["sessionId"])
         self.call("Emulation.setDeviceMetricsOverride",
                   width=width, height=height, deviceScaleFactor=1, mobile=False)

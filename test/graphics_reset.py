@@ -56,10 +56,21 @@ def still_picture_of(window):
         last = picture
 
 
-def reset_graphics(browser, window):
+def set_hidden(browser, window, is_hidden):
+    frame = browser.call("Browser.getWindowForTarget", targetId=window.target)
+    browser.call("Browser.setWindowBounds", windowId=frame["windowId"],
+                 bounds={"windowState": "minimized" if is_hidden else "normal"})
+    window.wait_for(f"document.hidden == {json.dumps(is_hidden)}")
+
+
+def reset_graphics(browser, window, is_hidden):
     window.run("window.isRestored = false; document.querySelector('#stage')"
                ".addEventListener('contextrestored', () => { isRestored = true })")
+    set_hidden(browser, window, is_hidden)
     browser.call("Browser.crashGpuProcess")
+    if is_hidden:
+        time.sleep(3)
+        set_hidden(browser, window, False)
     window.wait_for("isRestored")
 
 
@@ -79,11 +90,21 @@ def shard_in_hand(browser):
     window.wait_for("document.querySelector('.advice').textContent.includes('runs out')")
     window.click("Ask Anansi")
     window.make_shard_lie_still()
-    before = still_picture_of(window)
-    reset_graphics(browser, window)
-    expect_again(window, before)
+    return window
 
 
-for case in [shard_in_hand]:
+def shard_waiting_for_its_call(browser):
+    window = open_game(browser, {"seed": 1, "wager": {"entries": []}})
+    window.click("Next shard")
+    return window
+
+
+# Between them these show every canvas. The whole window is compared, wherever it's drawn from.
+for scene in [shard_in_hand, shard_waiting_for_its_call]:
     with Browser(*ACCELERATED) as browser:
-        case(browser)
+        window = scene(browser)
+        before = still_picture_of(window)
+        for is_hidden in [False, True]:
+            print(scene.__name__, "while hidden" if is_hidden else "while showing")
+            reset_graphics(browser, window, is_hidden)
+            expect_again(window, before)
