@@ -162,6 +162,9 @@ at its heading. They check the same of a waiting shard, its marks, its calls and
 windows have a mouse, and only the header is checked with a touch screen's larger buttons. No test
 checks how the sounds sound, or how the scenery looks.
 
+If the browser resets its graphics, everything is drawn again by itself. test/graphics_reset.py
+forces that in Chromium, in a window that's showing and one that's hidden, and compares pictures.
+
 ## Choices that the brief left open
 
 - The foot lands upright and starts out seated. A round pot has no front, so without it the first

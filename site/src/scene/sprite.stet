@@ -11,6 +11,9 @@ const moving_scale = 1.3
 // A slow drag pauses for a frame or two, and sharpening the picture each time would make it jerk.
 const frames_before_sharpening = 4
 
+// A browser wipes its canvases when it resets its graphics. This counts those that it's given back.
+var restorations = 0
+
 // A picture that's kept from one frame to the next, since it's slow to draw and quick to copy.
 // `look` has all that it depends on.
 pub type Sprite<Look: Equal + Copy + Owned> {
@@ -19,15 +22,20 @@ pub type Sprite<Look: Equal + Copy + Owned> {
   corner: Point = Point { x: 0.0, y: 0.0 },
   detail: F64 = 1.0,
   still_frames: Int = 0,
+  restorations_seen: Int = 0,
 }
 
-pub fn Sprite.new() -> Sprite<Look> { Sprite { canvas: OffscreenCanvas(1, 1) } }
+pub fn Sprite.new() -> Sprite<Look> {
+  canvas = OffscreenCanvas(1, 1)
+  canvas.on_contextrestored(_ => @restorations += 1)
+  Sprite { canvas }
+}
 
 // The part of the screen that a sprite covers.
 pub data Frame { center: Point, width: F64, height: F64 }
 
-// If the look has changed, or has just stopped changing, has `draw` make a new picture of what
-// `camera` sees in the frame.
+// If the look has changed, or has just stopped changing, or the picture may have been wiped, has
+// `draw` make a new picture of what `camera` sees in the frame.
 pub fn Sprite.update(
   edit self,
   look: Look,
@@ -35,7 +43,8 @@ pub fn Sprite.update(
   frame: Frame,
   draw: fn(edit Picture, Camera),
 ) {
-  is_still = @look == look
+  is_still = @look == look and @restorations_seen == sprite.restorations
+  @restorations_seen = sprite.restorations
   @still_frames = if is_still { @still_frames + 1 } else { 0 }
   if is_still and (@detail == full_detail or @still_frames < frames_before_sharpening) { return }
   detail = if is_still {

@@ -39,12 +39,16 @@ pub view Stage() {
   var wheeled = 0.0
   var is_upright = false
 
+  fn redraw_backdrop(element: HTMLCanvasElement) {
+    stage = layout_of(element)
+    @is_upright = is_narrow(stage.width, stage.height)
+    if fresh_pen(element) is some(pen) { draw_backdrop(pen, stage) }
+  }
+
+  // It's wiped by a resize, and when the browser resets its graphics.
   fn keep_backdrop(element: HTMLCanvasElement) {
-    ResizeObserver(_ => {
-      stage = layout_of(element)
-      @is_upright = is_narrow(stage.width, stage.height)
-      if fresh_pen(element) is some(pen) { draw_backdrop(pen, stage) }
-    }).observe(element)
+    ResizeObserver(_ => redraw_backdrop(element)).observe(element)
+    element.on_contextrestored(_ => redraw_backdrop(element))
   }
 
   // Only the first finger counts, so that a second can't snatch the shard.
