@@ -261,3 +261,17 @@ test "on the smallest phones, Start over is in view and in words, and the keys c
   for key in ["enter", "tab", "enter"] { ama.tab.press(key) }
   expect ama.advice().starts_with("Anansi’s pot has fallen")
 }
+
+const small_touch_screens = [
+  (320, 568), (360, 560), (375, 553), (600, 545), (568, 320), (640, 360), (740, 360), (844, 340),
+]
+
+test "on a small touch screen, the game can be played without scrolling" {
+  set_time_limit(120s)
+  ama = Player(has_touch: true)
+  for (width, height) in small_touch_screens {
+    ama.tab.resize(width, height)
+    expect not ama.tab.overflows_horizontally(css("html"))
+    expect_playable_in(window_of(width, height), ama)
+  }
+}
