@@ -1,3 +1,4 @@
+import random
 import test_tabs { BoundingBox, css, wait }
 import ./game { Move }
 import ./play/mender { mend_to, miscall, spill }
@@ -53,12 +54,12 @@ test "a whole pot fills in plain view, and each proverb shows for long enough to
 const windows = [
   (320, 568), (360, 640), (360, 740), (430, 932), (568, 320), (667, 375), (800, 380), (932, 430),
   (700, 545), (705, 545), (864, 545), (865, 545), (1280, 544), (768, 1024), (1280, 800),
-  (1920, 1080),
+  (1920, 1080), (360, 560), (375, 553), (600, 545), (640, 360), (740, 360), (844, 340),
 ]
 
 test "in any window, nothing lies over the stage, a button or any text while a proverb shows" {
   set_time_limit(180s)
-  var ama = Player()
+  var ama = Player(has_touch: each(false, true))
   ama.resume(:wine, 13)
   ama.pour(watching: 4s)
   for (width, height) in windows {
@@ -112,7 +113,7 @@ test "on a phone held sideways, the pot, its shards, the advice and the moves ar
 // The first visit has the longest advice, and the palm-wine jar has the longest proverb.
 test "in any window, the game can be played and read without scrolling" {
   set_time_limit(300s)
-  var ama = Player()
+  var ama = Player(has_touch: each(false, true))
   has_poured = each(false, true)
   if has_poured {
     ama.resume(:wine, 13)
@@ -147,7 +148,7 @@ test "on a phone held sideways, the help opens at its first step" {
 
 test "in any window, each dialog opens at its heading, and can be closed" {
   set_time_limit(300s)
-  var ama = Player()
+  var ama = Player(has_touch: each(false, true))
   ama.resume(:water, 1)
   for (width, height) in windows {
     ama.tab.resize(width, height)
@@ -167,7 +168,7 @@ test "in any window, each dialog opens at its heading, and can be closed" {
 
 test "in any window, a waiting shard is shown large beside its marks, its calls and the threads" {
   set_time_limit(300s)
-  var ama = Player()
+  var ama = Player(has_touch: each(false, true))
   ama.resume_wager(each(:water, :wisdom))
   ama.tab.press("n")
   for (width, height) in windows {
@@ -205,7 +206,7 @@ test "in any window, a waiting shard is shown large beside its marks, its calls 
 // A loss by a wrong call has the longest news.
 test "in any window, a wager's end and a best score can be read, and nothing overlaps" {
   set_time_limit(300s)
-  var ama = Player()
+  var ama = Player(has_touch: each(false, true))
   ama.twin = Play.dropped(:water, 1, is_wager: true)
   is_won = each(true, false)
   for shard in [1, 2, 3, 5][..if is_won { 3 } else { 4 }] { miscall(edit ama.twin, shard) }
@@ -262,16 +263,48 @@ test "on the smallest phones, Start over is in view and in words, and the keys c
   expect ama.advice().starts_with("Anansi’s pot has fallen")
 }
 
-const small_touch_screens = [
-  (320, 568), (360, 560), (375, 553), (600, 545), (568, 320), (640, 360), (740, 360), (844, 340),
-]
+// A window that's at least as large as one of the smallest, and most often not by much.
+fn draw_window(edit rng: random.Rng) -> (Int, Int) {
+  (width, height) = [(320, 568), (360, 560), (375, 553), (568, 320)][rng.below(4)]
+  (width + rng.below([1, 60, 600][rng.below(3)]), height + rng.below([1, 80, 400][rng.below(3)]))
+}
 
-test "on a small touch screen, the game can be played without scrolling" {
+// "Play again" is the widest of the buttons that take turns, and a wager has the most to show.
+test "in windows of any size, touch has every button in view, and no smaller than a mouse has it" {
+  set_time_limit(300s)
+  var mouse = Player(browser: "desk"), touch = Player(has_touch: true), rng = random.new(1)
+  if each(false, true) {
+    mouse.resume_wager(:water)
+    touch.resume_wager(:water)
+  } else {
+    mouse.resume(:wisdom, 24, water: 6000)
+    touch.resume(:wisdom, 24, water: 6000)
+  }
+
+  parts = css("#stage, .recital, .advice, button")
+  for (width, height) in windows.map(it => it) + List.filled_by(60, _ => draw_window(edit rng)) {
+    for player in [mouse, touch] {
+      player.tab.resize(width, height)
+      expect not player.tab.overflows_horizontally(css("html"))
+      boxes = player.tab.bounding_boxes(parts)
+      for i, box in boxes {
+        expect is_within(box, window_of(width, height))
+        expect boxes[..i].filter(other => other.overlaps(box)) == []
+      }
+    }
+
+    least = mouse.tab.bounding_boxes(css("button"))
+    for i, box in touch.tab.bounding_boxes(css("button")) {
+      expect box.width >= least[i].width and box.height >= least[i].height
+    }
+  }
+}
+
+test "a touch screen that has room for them keeps its larger buttons" {
   set_time_limit(120s)
-  ama = Player(has_touch: true)
-  for (width, height) in small_touch_screens {
-    ama.tab.resize(width, height)
-    expect not ama.tab.overflows_horizontally(css("html"))
-    expect_playable_in(window_of(width, height), ama)
+  tab = Player(has_touch: true).tab
+  for (width, height) in [(320, 600), (360, 640), (390, 844), (844, 390), (768, 1024)] {
+    tab.resize(width, height)
+    for box in tab.bounding_boxes(css(".moves button, header .icon")) { expect box.height >= 44.0 }
   }
 }
