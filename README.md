@@ -156,10 +156,10 @@ changes the right pot and never replaces the whole save. Rule 12 covers windows 
 The rest of the drawing, the advice, the figures and the controls are only tested. That includes the
 clues of a shard's wall and the ghost's bands. Generated moves and two-tab wagers are compared with
 plain models, and the page tests mend a whole pot by dragging, and read back pixels and numbers. In
-16 windows, from 320 by 568 and 568 by 320 up, tests check that the stage, the advice, a proverb,
+27 windows, from 320 by 568 and 568 by 320 up, tests check that the stage, the advice, a proverb,
 "Start over" and every move's button are in view, that nothing overlaps, and that each dialog opens
-at its heading. They check the same of a waiting shard, its marks, its calls and the threads. Those
-windows have a mouse, and only the header is checked with a touch screen's larger buttons. No test
+at its heading. They check the same of a waiting shard, its marks, its calls and the threads. Each
+window is tried with a mouse and with touch, and 60 more sizes are drawn for the buttons. No test
 checks how the sounds sound, or how the scenery looks.
 
 If the browser resets its graphics, everything is drawn again by itself. test/graphics_reset.py
@@ -184,6 +184,8 @@ forces that in Chromium, in a window that's showing and one that's hidden, and c
   starting over.
 - All of a browser's tabs share one mend of each pot, and each shows the others' shards, water and
   new breaks as they come. Starting over in one tab starts that pot over in all of them.
+- A touch screen has larger buttons, except where there's no room. There they shrink, but never
+  below their size with a mouse.
 - If two windows break a pot at the same instant, the break with the higher seed is kept in both. A
   new break also wins over starting over at the same instant.
 - Each tab has its own hand and its own choice of pot, and a reload keeps that choice. A new tab
@@ -220,8 +222,8 @@ such tabs. Newer tabs do take in what it saves, but not on a pot that they've br
 started over since. If it breaks a pot again, either break may be kept. Older tabs can also still
 save over each other.
 
-On the smallest touch screens the moves don't all fit. At 320 by 568 and at 568 by 320, "Pour water"
-takes a little scrolling.
+Everything is in view in a window that's at least 320 by 568, 360 by 560, 375 by 553 or 568 by 320.
+A smaller one may take some scrolling.
 
 ## The code
 

@@ -75,7 +75,7 @@ h1 { flex: 1; margin: 0; font-size: 1.6rem; line-height: 1; }
 
 .reading .aspects { grid-area: aspects; justify-content: center; }
 .reading .aspects small { display: none; }
-.reading .aspects button { flex: 0 1 4.2rem; padding-inline: 0.3rem; }
+.reading .aspects button { flex: 0 1 4.2rem; min-width: 0; padding-inline: 0.3rem; }
 
 .upright .reading {
   inset: 50% 0 0;
@@ -325,6 +325,7 @@ dialog.help { width: 42rem; }
   .advice { height: 3.6em; }
   .moves { gap: 0.4rem; }
   .moves .icon { width: 2.1rem; min-width: 0; }
+  .deeds { gap: 0.2rem; }
 }
 
 /* A phone that's held sideways has no room under the stage, so the controls go beside it. */
@@ -358,4 +359,30 @@ dialog.help { width: 42rem; }
   .deeds { flex-wrap: wrap; justify-content: center; }
   .deeds button { padding-inline: 0.45rem; }
   aside { display: grid; grid-template-columns: repeat(auto-fit, minmax(18rem, 1fr)); }
+}
+
+/* The look makes buttons and their words larger on a touch screen. Where there's no room for
+   that, the rest of these rules bring them back toward a mouse's size, so the stage keeps its own. */
+@media (max-width: 22rem) {
+  .game > header { --control-height: 2rem; }
+}
+
+@media (max-width: 23rem) {
+  .deeds button { font-size: var(--font-size); }
+}
+
+@media (max-width: 44rem) and (34rem < height < 37rem) {
+  .game > header, .controls { --control-height: 2rem; }
+  .pair small { font-size: 0.814rem; }
+}
+
+@media (pointer: coarse) and (max-height: 34rem) and (min-width: 34rem) {
+  .game > header { --control-height: 2.5rem; }
+}
+
+@media (max-height: 23.5rem) and (min-width: 34rem) {
+  .controls { --control-height: 2rem; }
+  .pair small { font-size: 0.814rem; }
+  .deeds { flex-wrap: nowrap; gap: 0.2rem; }
+  .deeds button { font-size: var(--font-size); }
 }
