@@ -309,3 +309,39 @@ test "a touch screen that has room for them keeps its larger buttons" {
     for box in tab.bounding_boxes(css(".moves button")) { expect box.height >= 44.0 }
   }
 }
+
+// A browser gives a tap to a button that's this near, since a finger is wide.
+const finger_reach = 24.0
+
+test "in any window, the button that throws a mend away opens well clear of the one that asked" {
+  set_time_limit(300s)
+  var ama = Player(has_touch: each(false, true)), rng = random.new(2)
+  ama.tab.set_frame_rate(1)
+  var askers: List<Text> = [css(".silk button"), css(".start-over"), css(".start-over + button")]
+  if each(false, true) {
+    ama.resume_wager(:water, row: 20)
+  } else {
+    ama.resume(:wisdom, 24, water: 6000)
+    askers.push(css(".deeds .primary"))
+  }
+
+  for asker in askers {
+    ama.tab.click(asker)
+    wait(1s)
+    for (width, height) in windows.map(it => it) + List.filled_by(15, _ => draw_window(edit rng)) {
+      ama.tab.resize(width, height)
+      (asked, agree) = (ama.tab.bounding_box(asker), ama.tab.bounding_box(css("dialog .danger")))
+      reach = BoundingBox {
+        x: asked.x - finger_reach,
+        y: asked.y - finger_reach,
+        width: asked.width + 2.0 * finger_reach,
+        height: asked.height + 2.0 * finger_reach,
+      }
+
+      expect is_within(agree, window_of(width, height)) and not agree.overlaps(reach)
+    }
+
+    ama.tab.click("Cancel")
+    wait(1s)
+  }
+}
