@@ -108,6 +108,8 @@ changes the right pot and never replaces the whole save. Rule 12 covers windows 
    - Only tested: a save comes back as it was left, even from the middle of a pour. A tab takes in
      the others' work, and does so before it decides whether to ask. A forged save can't hang a
      shard in the air or hold water over a hole.
+   - Only tested: with the page unscrolled, the button that agrees opens well clear of the one that
+     asked, so a second tap on the same spot doesn't agree.
 8. **A wager's threads are those you began with, plus those earned, less those spent.**
    - Proved: each pot's stake, and what each call, press, question to Anansi and pour does to the
      threads. Every other move is free. A cost loses the wager just when it's more than is left.
@@ -224,6 +226,9 @@ save over each other.
 
 Everything is in view in a window that's at least 320 by 568, 360 by 560, 375 by 553 or 568 by 320.
 A smaller one may take some scrolling.
+
+A question opens in the upper part of the window, wherever the page is scrolled to. So if you've
+scrolled "Take the wager" or "Play again" up to there, "Drop it" can still open under your finger.
 
 ## The code
 

@@ -244,6 +244,11 @@ aside h2, .reading h2 {
 .unsaved button { flex: none; color: inherit; }
 
 dialog { background: var(--panel); color: var(--cream); }
+
+/* A question's buttons lie below the header and above the moves, so a second tap on the button
+   that asked it can't agree. */
+dialog:not(.help) { margin-top: max(2rem, 50dvh - 18rem); }
+
 dialog.help { width: 42rem; }
 .help h2 { font: 600 1.4rem var(--font-heading); outline: none; }
 .help li { font-size: 1rem; }
