@@ -6,6 +6,7 @@ broken again in a new way, or started over with the same shards.
 
     stet run            # serves the page, and prints its address
     stet test           # needs Node 22.15 or later, and Chromium
+    stet test --scripts # also drives real windows, and needs Python 3
     stet prove
 
 It's written in Stet, whose pages are experimental. It has only been tried in Chromium.
@@ -132,8 +133,7 @@ changes the right pot and never replaces the whole save. Rule 12 covers windows 
     - Proved: a wager scores just when the pot is full and it isn't lost, and it scores the threads
       left. Saving a mend raises a best score only for a win on that pot. Saving, breaking a pot
       again and starting over never lower one.
-    - Only tested: the page saves the win, and shows the score on the right pot. Breaking a pot
-      again raises no score.
+    - Only tested: the page saves the win, and shows the score on the right pot.
 11. **Starting over gives you exactly the shards that you had, and leaves the other pots alone.**
     - Proved: it keeps the saved break, with no seated shard, water or wager, and changes no other
       pot's save and no best score.
@@ -152,8 +152,9 @@ changes the right pot and never replaces the whole save. Rule 12 covers windows 
     - Proved: a save removes only the copies that it's told were read, and only once its own is
       stored. Nothing else writes to the browser's storage, but for the choices of pot and sound.
     - Only tested: no name is used twice, a new copy has all that those it removes had, and windows
-      end up showing the same pots. Page tests hold back two windows' writes, and
-      test/two_windows.py acts in one real window while another pours.
+      end up showing the same pots. A save that fails is reported, and the next one has its work.
+      Page tests hold back two windows' writes, and test/two_windows.py acts in one real window
+      while another pours.
 
 The rest of the drawing, the advice, the figures and the controls are only tested. That includes the
 clues of a shard's wall and the ghost's bands. Generated moves and two-tab wagers are compared with
@@ -239,8 +240,9 @@ scrolled "Take the wager" or "Play again" up to there, "Drop it" can still open 
 | render/ | Solid shards and their paint, filled into pixels with no help from the browser |
 | scene/ | What's drawn on the 2D canvases |
 | views/, game.stet | The markup, and the page's state |
-| saves.stet | The copies of the save in the browser's storage |
+| saves.stet | The copies of the save in the browser's storage, and the one key that older pages used |
 
 The page uses Stet's look, icons, dialog, tooltips, shortcuts and gestures. It leaves out zoomable,
 since a drag here turns the pot, and toasts, since they float over the page and a phone has no spare
-corner for them.
+corner for them. The warning that a save has failed is the page's own, since Stet's comes only with
+a storage slot, whose one key two windows can save over.

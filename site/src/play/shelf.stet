@@ -69,6 +69,27 @@ spec fn Repair.covers(self, other: Repair) -> Bool {
       and if other.wager is some(theirs) { @wager is some(ours) and ours.has_all_of(theirs) })
 }
 
+// It's the same mend as one of these or both, and all of its work is from those that it is.
+spec fn Repair.comes_from(self, first: Repair?, second: Repair?) -> Bool {
+  ours = @same_mend(first) else Repair { seed: @seed }
+  theirs = @same_mend(second) else Repair { seed: @seed }
+
+  (@same_mend(first) is not none or @same_mend(second) is not none)
+    and @water <= max(ours.water, theirs.water)
+    and (every shard in @seated { ours.seated.has(shard) or theirs.seated.has(shard) })
+    and if @wager is some(kept) {
+      every entry in kept.entries {
+        (ours.wager is some(one) and one.entries.has(entry))
+          or (theirs.wager is some(another) and another.entries.has(entry))
+      }
+    }
+}
+
+spec fn Repair.same_mend(self, found: Repair?) -> Repair? {
+  other = try found
+  if (other.breaks, other.seed, other.attempt) == (@breaks, @seed, @attempt) { other } else { none }
+}
+
 spec fn Repair.is_untouched(self) -> Bool { @seated.is_empty() and @water == 0 and @wager is none }
 
 fn Repair.is_for(self, game: Play) -> Bool { @seed == game.seed and @attempt == game.attempt }
@@ -170,7 +191,11 @@ pub fn Shelf.add(edit self, other: Shelf) {
 
   claim every name, theirs in other.scores { @scores.get(name) is some(best) and best >= theirs }
 
-  // It makes up no best score.
+  // It makes nothing up, and gives no mend the work of another.
+  claim every name, kept in @repairs {
+    kept.comes_from((old @repairs).get(name), other.repairs.get(name))
+  }
+
   claim every name, best in @scores {
     (old @scores).get(name) == best or other.scores.get(name) == best
   }
@@ -183,21 +208,6 @@ pub fn Shelf.add(edit self, other: Shelf) {
 }
 
 fn Repair.add(edit self, other: Repair) {
-  // Nothing of an earlier mend gets into a later one.
-  claim if old @rank() > other.rank() { self == old self }
-  claim if old @rank() < other.rank() { self == other }
-
-  // Two copies of one mend give the work of both, and no more.
-  claim if old @rank() == other.rank() { @goes_on_from(old self) and @covers(other) }
-  claim @water == old @water or @water == other.water
-  claim every shard in @seated { (old @seated).has(shard) or other.seated.has(shard) }
-  claim if @wager is some(kept) {
-    every entry in kept.entries {
-      (old @wager is some(ours) and ours.entries.has(entry))
-        or (other.wager is some(theirs) and theirs.entries.has(entry))
-    }
-  }
-
   if other.rank() > @rank() { self = other }
   if other.rank() != @rank() { return }
   @seated += other.seated.filter(shard => not @seated.has(shard))
