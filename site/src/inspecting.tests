@@ -68,6 +68,21 @@ test "a shard can be turned over in the hand, without moving it on the ghost" {
   expect close_up(ama) != painted
 }
 
+test "Edge, Inside and Paint each show their own side, and Paint is the one that it began with" {
+  set_time_limit(120s)
+  ama = Player()
+  ama.tab.click("Next shard")
+  (first, advice) = (close_up(ama), ama.advice())
+  sides = ["Edge", "Inside", "Paint"].map(button => {
+    ama.tab.click(button)
+    expect ama.advice() == advice
+    close_up(ama)
+  })
+
+  expect sides[0] != sides[1] and sides[0] != first and sides[1] != first
+  expect sides[2] == first
+}
+
 test "the keyboard can tip the shard in the hand, to look at its top edge" {
   set_time_limit(120s)
   ama = Player()

@@ -22,6 +22,16 @@ test "a whole pot fills to the rim, leads on to the next, and is still full late
   expect ama.tab.texts(css(".liters")) == ["13.4 of 13.4 liters"]
 }
 
+test "a full jar leads on to the Pot of wisdom, and is still full when the player goes back" {
+  set_time_limit(120s)
+  var ama = Player()
+  ama.resume(:wine, 16, water: 6000)
+  ama.tab.click("Next pot")
+  expect ama.tab.texts(css("[aria-pressed=true]")) == ["Pot of wisdom"]
+  ama.tab.click("Palm-wine jar")
+  expect ama.tab.texts(css(".liters")) == ["11.1 of 11.1 liters"]
+}
+
 test "a mend is only broken again if the player agrees" {
   set_time_limit(120s)
   var ama = Player()
@@ -138,9 +148,10 @@ test "saving leaves one copy however long it goes on, and leaves alone one that 
   expect ama.copies().size == 2 and ama.copies().has("shelf/torn")
 }
 
+const warning = "Your changes couldn't be saved on this device."
+
 test "a save that fails is reported and loses nothing, and the next one that works has it all" {
   set_time_limit(120s)
-  warning = "Your changes couldn't be saved on this device."
   var ama = Player()
   ama.resume(:water, 3)
   before = ama.saved()
@@ -155,4 +166,21 @@ test "a save that fails is reported and loses nothing, and the next one that wor
   ama.tab.set_storage_full(false)
   ama.tab.click("Palm-wine jar")
   expect not ama.tab.is_visible(warning) and ama.saved().resume(:water).mend.loose_count() == 6
+}
+
+test "a warning that's dismissed stays away, until a save has worked and another has failed" {
+  set_time_limit(120s)
+  tab = Player().tab
+  tab.set_storage_full(true)
+  tab.click("Palm-wine jar")
+  expect tab.is_visible(warning)
+  tab.click("Dismiss")
+  tab.click("Water pot")
+  expect not tab.is_visible(warning)
+  tab.set_storage_full(false)
+  tab.click("Palm-wine jar")
+  expect not tab.is_visible(warning)
+  tab.set_storage_full(true)
+  tab.click("Water pot")
+  expect tab.is_visible(warning)
 }

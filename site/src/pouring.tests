@@ -65,3 +65,17 @@ test "water can be poured with a shard on the ghost, which isn't moved from its 
   expect ama.tab.texts(css(".liters")) != ["0.0 of 13.4 liters"]
   expect ama.advice().ends_with("Press it in!")
 }
+
+test "a shard that's put down during a pour leaves the water climbing to its leak" {
+  set_time_limit(120s)
+  var ama = Player()
+  ama.resume(:water, 6)
+  ama.tab.click("Next shard")
+  ama.pour(watching: 500ms)
+  ama.tab.click("Put down")
+  expect ama.advice() == "The water climbs…"
+  wait(4s)
+  expect ama.advice()
+    == "The water runs out 13.8 cm up. Seat 1 shard where it leaks, and it will climb."
+  expect ama.tab.texts(css(".liters")) == ["5.3 of 13.4 liters"]
+}

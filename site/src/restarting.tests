@@ -161,6 +161,18 @@ test "starting over leaves another pot's proverbs to take their turns" {
   expect Set.of(recital(ama, 16)).size == 3
 }
 
+test "a whole pot's tale gives way to the three clues when it's started over" {
+  set_time_limit(120s)
+  var ama = Player()
+  ama.resume(:water, 10)
+  expect ama.tab.texts(css(".inspector h2")) == ["The tale"]
+  expect ama.tab.has_text(css(".inspector"), "Ntikuma")
+  ama.start_over()
+  expect ama.tab.texts(css(".inspector h2")) == ["In your hand"]
+  expect ama.tab.texts(css(".inspector strong")) == ["Its bend.", "Its wall.", "Its paint."]
+  expect not ama.tab.has_text(css(".inspector"), "Ntikuma")
+}
+
 test "the help tells starting over from breaking the pot again" {
   set_time_limit(120s)
   tab = Player().tab
