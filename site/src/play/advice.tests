@@ -70,7 +70,7 @@ fn number_before(words: Str, game: Play) -> Int? {
 
 fn climbs_with(game: Play, shards: [Int]) -> Bool {
   var later = copy game
-  later.replay(shards, 1)
+  later.replay(shards, game.mend.water + 1)
   later.mend.water > game.mend.water
 }
 

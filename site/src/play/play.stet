@@ -127,13 +127,15 @@ fn Play.from_pieces(pot: Pot, seed: Int, take fracture: Fracture) -> Play {
   }
 }
 
-pub fn Play.replay(edit self, seated: [Int], water: Int, ledger: Ledger? = none) {
+// Brings the mend up to what a save has, as far as the rules allow. `water_level` is in steps.
+pub fn Play.replay(edit self, seated: [Int], water_level: Int, ledger: Ledger? = none) {
   // It adds nothing that wasn't asked for.
   claim every shard in 0..@mend.seated.size {
     @mend.seated[shard] == (old @mend).seated[shard] or seated.has(shard)
   }
 
-  claim @mend.water <= old @mend.water + max(water, 0)
+  // The water rises to that level, unless it's higher already or there's a hole below it.
+  claim @mend.water == min(max(old @mend.water, water_level), @mend.holds())
 
   // A saved wager comes back with all of its costs and calls, or else lost.
   claim if ledger is some(saved) {
@@ -159,7 +161,10 @@ pub fn Play.replay(edit self, seated: [Int], water: Int, ledger: Ledger? = none)
   }
 
   press_all(edit @mend, seated)
-  @mend.pour(water.clamp(0, rows * steps_per_row))
+  if water_level > @mend.water {
+    @mend.pour(min(water_level, rows * steps_per_row) - @mend.water)
+  }
+
   if @hand is some(hand) and not @mend.is_loose(hand.shard) { @hand = none }
   @earn_threads()
 }

@@ -310,11 +310,7 @@ pub fn Shelf.catch_up(self, edit game: Play) {
 
   repair = @repairs.get(game.pot.name) else return
   if repair.is_for(game) {
-    game.replay(
-      repair.seated,
-      max(repair.water, game.mend.water) - game.mend.water,
-      ledger: repair.wager,
-    )
+    game.replay(repair.seated, repair.water, ledger: repair.wager)
   } else {
     game = @resume(game.pot)
   }

@@ -67,8 +67,8 @@ test "two tabs that act in any order lose nothing of the newest mend, and bring 
         if try_to_seat(edit game, shard) and has_seen[mover] { model.replay([shard], 0) }
       }
       :pour(steps) => {
-        game.replay([], 10 * Int(steps))
-        if has_seen[mover] { model.replay([], game.mend.water - model.mend.water) }
+        game.replay([], game.mend.water + 10 * Int(steps))
+        if has_seen[mover] { model.replay([], game.mend.water) }
       }
       :break_again => {
         model = Play(:water, model.seed + 1)
