@@ -52,7 +52,7 @@ fn catch_up() {
   attempt = @current.attempt
   saves.shelf.catch_up(edit @current)
   if @current.attempt > attempt { stop_reciting(@pot) }
-  if saves.shelf.has_dropped(@current) { save() }
+  if saves.shelf.lacks_part_of_wager(@current) { save() }
 }
 
 // A tab that's been asleep may have missed another's saves.

@@ -5,21 +5,10 @@ import ../rules/pots { Pot }
 import ../rules/wager { Ledger }
 import ./play { Play }
 
+part repair
+
 // Each pot breaks in the same way for everyone, the first time.
 const first_seed = 1
-
-// `breaks` counts the times that the pot has been broken again. Starting over keeps the seed, so
-// it's `attempt` that tells the new mend from one that another tab still has open.
-data Repair {
-  breaks: Int = 0,
-  seed: Int,
-  attempt: Int = 0,
-  seated: List<Int> = [],
-  water: Int = 0,
-  wager: Ledger? = none,
-}
-
-Repair is Json
 
 // `repairs` has one for each pot that's been tried, by its name, and `scores` has the best wager
 // that's been won on each. Only older pages set `chosen`, to the pot that they last saved.
@@ -47,52 +36,6 @@ pub type Shelf {
   }
 
 pub Shelf is Json
-
-spec fn Repair.goes_on_from(self, earlier: Repair) -> Bool {
-  @breaks == earlier.breaks
-    and @seed == earlier.seed
-    and @attempt == earlier.attempt
-    and @water >= earlier.water
-    and every shard in earlier.seated { @seated.has(shard) }
-    and if earlier.wager is some(before) { @wager is some(after) and after.goes_on_from(before) }
-}
-
-// Of two breaks that were made at the same instant, the higher seed counts as the later.
-fn Repair.rank(self) -> (Int, Int, Int) { (@breaks, @seed, @attempt) }
-
-// It's a later mend than the other, or it's the same one and has all of its work.
-spec fn Repair.covers(self, other: Repair) -> Bool {
-  @rank() > other.rank()
-    or (@rank() == other.rank()
-      and @water >= other.water
-      and every shard in other.seated { @seated.has(shard) }
-      and if other.wager is some(theirs) { @wager is some(ours) and ours.has_all_of(theirs) })
-}
-
-// It's the same mend as one of these or both, and all of its work is from those that it is.
-spec fn Repair.comes_from(self, first: Repair?, second: Repair?) -> Bool {
-  ours = @same_mend(first) else Repair { seed: @seed }
-  theirs = @same_mend(second) else Repair { seed: @seed }
-
-  (@same_mend(first) is not none or @same_mend(second) is not none)
-    and @water <= max(ours.water, theirs.water)
-    and (every shard in @seated { ours.seated.has(shard) or theirs.seated.has(shard) })
-    and if @wager is some(kept) {
-      every entry in kept.entries {
-        (ours.wager is some(one) and one.entries.has(entry))
-          or (theirs.wager is some(another) and another.entries.has(entry))
-      }
-    }
-}
-
-spec fn Repair.same_mend(self, found: Repair?) -> Repair? {
-  other = try found
-  if (other.breaks, other.seed, other.attempt) == (@breaks, @seed, @attempt) { other } else { none }
-}
-
-spec fn Repair.is_untouched(self) -> Bool { @seated.is_empty() and @water == 0 and @wager is none }
-
-fn Repair.is_for(self, game: Play) -> Bool { @seed == game.seed and @attempt == game.attempt }
 
 pub fn Shelf.new() -> Shelf { Shelf {} }
 
@@ -148,37 +91,26 @@ pub fn Shelf.keep(edit self, game: Play) {
   claim if not is_same_mend { @repairs.get(name) == earlier }
   claim every other, repair in old @repairs { other == name or @repairs.get(other) == repair }
 
-  edit repair =
-    @repairs.get_or_insert(game.pot.name, Repair { seed: game.seed, attempt: game.attempt })
+  work = work_in(game)
+  edit repair = @repairs.get_or_insert(game.pot.name, work)
   if not repair.is_for(game) { return }
-  repair.seated += game.scattered.filter(
-    shard => game.mend.seated[shard] and not repair.seated.has(shard)
-  )
-  repair.water = max(repair.water, game.mend.water)
-
-  wager = game.wager else return
-  if game.score() is some(score) and repair.is_known_to(game) {
-    edit best = @scores.get_or_insert(game.pot.name, score)
-    best = max(best, score)
-  }
-
-  var ledger = repair.wager else Ledger {}
-  ledger.add(wager.ledger)
-  repair.wager = ledger
+  score = if repair.is_known_to(game) { game.score() } else { none }
+  repair.add_work(work)
+  if score is some(won) { raise_best(edit @scores, game.pot.name, won) }
 }
 
-// A tab that has missed a cost or a loss can't yet tell what it has won.
-fn Repair.is_known_to(self, game: Play) -> Bool {
-  saved = @wager else return true
-  game.wager is some(wager) and wager.ledger.has_all_of(saved)
+fn raise_best(edit scores: Map<Text, Int>, name: Str, score: Int) {
+  edit best = scores.get_or_insert(name, score)
+  best = max(best, score)
 }
 
-// Whether the save lacks some of this wager, as it does if two tabs' costs have together lost it.
-pub fn Shelf.has_dropped(self, game: Play) -> Bool {
+// Whether saving this wager would add anything, as it would if two tabs' costs have together lost
+// it. It's always false of an ordinary mend.
+pub fn Shelf.lacks_part_of_wager(self, game: Play) -> Bool {
   if game.wager is none { return false }
-  var mended = copy self
-  mended.keep(game)
-  mended.repairs != @repairs or mended.scores != @scores
+  var fuller = copy self
+  fuller.keep(game)
+  fuller.repairs != @repairs or fuller.scores != @scores
 }
 
 pub fn Shelf.best(self, pot: Pot) -> Int? { @scores.get(pot.name) }
@@ -201,21 +133,7 @@ pub fn Shelf.add(edit self, other: Shelf) {
   }
 
   for name, theirs in other.repairs { @repairs.get_or_insert(name, theirs).add(theirs) }
-  for name, theirs in other.scores {
-    edit best = @scores.get_or_insert(name, theirs)
-    best = max(best, theirs)
-  }
-}
-
-fn Repair.add(edit self, other: Repair) {
-  if other.rank() > @rank() { self = other }
-  if other.rank() != @rank() { return }
-  @seated += other.seated.filter(shard => not @seated.has(shard))
-  @water = max(@water, other.water)
-  theirs = other.wager else return
-  var ledger = @wager else Ledger {}
-  ledger.add(theirs)
-  @wager = ledger
+  for name, theirs in other.scores { raise_best(edit @scores, name, theirs) }
 }
 
 // Throws a pot's mend away, for a new break that has none of its work.
@@ -250,7 +168,7 @@ pub fn Shelf.start_over(edit self, game: Play) {
   claim identical(@scores, old @scores)
 
   edit repair = @repairs.get_or_insert(game.pot.name, Repair { seed: game.seed })
-  if repair.seed != game.seed { return }
+  if not repair.has_shards_of(game) { return }
 
   // The save is behind this tab if it has been cleared, or written by an older page.
   attempt = max(repair.attempt, game.attempt) + 1

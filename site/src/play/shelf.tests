@@ -278,7 +278,7 @@ test "starting over keeps the best score, and no tab can bring the wager back or
   mend_to(edit sleeper, 60)
   spill(edit sleeper)
   kept.keep(sleeper)
-  expect not kept.has_dropped(sleeper)
+  expect not kept.lacks_part_of_wager(sleeper)
   expect_alike(kept.resume(:water), wagered())
 
   mend_to(edit game, 60)
