@@ -14,7 +14,7 @@ import ./sound
 
 const reading_time = 6s
 
-live other_tabs = storage.watch("shelf", on.outside_change: wake_up())
+live other_tabs = saves.watch(on.outside_change: wake_up())
 
 // A tab keeps its own pot, and a new tab opens on the last that was chosen or played in any.
 live last_pot = storage.slot("last-pot", saves.shelf.chosen, shows_notice: false)
@@ -44,15 +44,28 @@ task keep_own_pot {
 fn note_play(played: Pot) { @last_pot.set(played) }
 
 fn save() {
-  saves.change(it => it.keep(@current))
+  write_mend()
   catch_up()
 }
 
+// What another tab did can lose or win this tab's wager, and then that has to be saved in turn.
+//
+// Once a mend is written, the shelf lacks none of it, even if the storage is full. So there's a
+// further round only if writing turned up yet more of another tab's work.
 fn catch_up() {
+  read_mend()
+  while saves.shelf.lacks_part_of_wager(@current) {
+    write_mend()
+    read_mend()
+  }
+}
+
+fn write_mend() { saves.change(it => it.keep(@current)) }
+
+fn read_mend() {
   attempt = @current.attempt
   saves.shelf.catch_up(edit @current)
   if @current.attempt > attempt { stop_reciting(@pot) }
-  if saves.shelf.lacks_part_of_wager(@current) { save() }
 }
 
 // A tab that's been asleep may have missed another's saves.

@@ -9,15 +9,23 @@ import page
 import storage
 import ./play/shelf { Shelf }
 
-const prefix = "shelf/"
+// Older pages saved under this key. It's read as one more copy, and never changed.
+const older_key = "shelf"
 
-// Older pages saved here. It's read as one more copy, and never changed.
-live older = storage.slot("shelf", Shelf())
+// A copy's name begins with the older key, so that one watch hears of both.
+const prefix = "{older_key}/"
+
+live older = storage.slot(older_key, Shelf())
 
 pub var shelf = read_copies(@older.value).shelf
 
 // While this is true, `shelf` has work that's in no copy.
 pub var has_failed = false
+
+// Tells its owner when another window has saved, whether that's running this page or an older one.
+pub helper watch(on.outside_change) {
+  live keys = storage.watch(older_key, on.outside_change: on.outside_change())
+}
 
 data Copies { shelf: Shelf, names: List<Text> = [] }
 

@@ -231,3 +231,10 @@ test "two tabs that spend the last thread in the same instant lose the wager, fo
   ama.tab.reload()
   expect ama.threads() == "Wager lost"
 }
+
+test "a tab hears at once of a save by an older page, under the one key that it used" {
+  set_time_limit(120s)
+  ama = Player()
+  ama.tab.store(:local, "shelf", `{"repairs":{"water":{"seed":1,"seated":[4,8]}}}`)
+  expect ama.advice().ends_with(" 8 shards to go.")
+}

@@ -85,6 +85,9 @@ test "in any two tabs, the threads are the stake and what's earned, less what's 
     act(edit tabs[mover], edit model, deed)
     kept.keep(tabs[mover])
     kept.keep(tabs[sleeper])
+
+    // The page goes on saving until this is so.
+    expect not kept.lacks_part_of_wager(tabs[mover])
     expect threads_of(tabs[mover]) == model.threads
     expect kept.best(pot) == (if tabs[mover].mend.is_full() { model.threads } else { none })
   }
