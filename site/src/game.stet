@@ -82,20 +82,19 @@ pub fn choose(chosen: Pot) {
   save()
 }
 
+// Whether the mend may be thrown away. There's no need to ask about one that isn't begun.
+fn may_discard(question: Str, detail: Str, accept: Str) -> Bool {
+  not @current.is_begun()
+    or await dialog.confirm(question, detail: detail, accept: accept, is_destructive: true)
+}
+
 pub action ask_to_break(is_wager: Bool = false) {
   skip if running
 
   wake_up()
+  question = if is_wager { "Drop this pot again, for a wager?" } else { "Drop this pot again?" }
   detail = "It will break in a new way, and this mend will be lost."
-  if not @current.is_begun()
-      or await dialog.confirm(
-        if is_wager { "Drop this pot again, for a wager?" } else { "Drop this pot again?" },
-        detail: detail,
-        accept: "Drop it",
-        is_destructive: true,
-      ) {
-    break_again(is_wager)
-  }
+  if await may_discard(question, detail, "Drop it") { break_again(is_wager) }
 }
 
 fn break_again(is_wager: Bool) {
@@ -109,21 +108,15 @@ fn break_again(is_wager: Bool) {
   @current = dropped
 }
 
+// Another tab may break the pot before the answer comes, and the answer isn't about that break.
 pub action ask_to_start_over() {
   skip if running
 
   wake_up()
   asked_about = copy @current
-  detail = "The shards will be the same, and your mending will be lost."
-  if not asked_about.is_begun()
-      or await dialog.confirm(
-        "Start this pot over?",
-        detail: if asked_about.is_wagering() { "{detail} This ends the wager." } else { detail },
-        accept: "Take it apart",
-        is_destructive: true,
-      ) {
-    start_over(asked_about)
-  }
+  var detail = "The shards will be the same, and your mending will be lost."
+  if asked_about.is_wagering() { detail += " This ends the wager." }
+  if await may_discard("Start this pot over?", detail, "Take it apart") { start_over(asked_about) }
 }
 
 fn start_over(game: Play) {
