@@ -1,9 +1,11 @@
 import widgets/dialog
 import widgets/shortcuts
 import widgets/tooltips
+import ./choice
 import ./game
 import ./play/play { Play }
 import ./play/shelf { Shelf }
+import ./recital
 import ./saves
 import ./views/controls { Controls }
 import ./views/header { Header }
@@ -30,8 +32,8 @@ claim never uses Shelf.start_over except [game.start_over]
 // Nothing writes where another window could write over it, but for the choices of pot and sound.
 claim never uses Storage.set except [
   saves.replace_copies,
-  game.note_play,
-  game.keep_own_pot,
+  choice.note_play,
+  choice.keep_for_reload,
   sound.toggle,
 ]
 
@@ -50,7 +52,7 @@ view Page() {
     <Stage key="{game.pot.name} {game.current.seed}"/>
     <Silk/>
     <div class="recital" role="status">
-      if game.recited is some(words) { <p>"“{words}”"</p> }
+      if recital.shown is some(words) { <p>"“{words}”"</p> }
     </div>
     <Controls/>
     <aside>
