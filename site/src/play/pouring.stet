@@ -1,0 +1,54 @@
+// How Anansi pours.
+part of play
+
+const rows_poured_a_second = 12.0
+const seconds_of_spill = 2.5
+
+// Anansi pours until the water has been running out for a while.
+pub type Pouring = idle | filling | spilling(seconds: F64)
+
+// The pot turns to show where it will leak, unless that would move it from under a shard.
+pub fn Play.start_pouring(edit self) {
+  @pouring = :filling
+  @has_just_seated = false
+  if @hand is none and @mend.lowest_hole() is some(hole) {
+    @facing = F64(hole.column) - column_step
+  }
+}
+
+pub fn Play.pour_for(edit self, seconds: F64) {
+  // No water comes unless the player has asked for it.
+  claim if old @pouring == :idle { identical(self, old self) }
+
+  // Anansi doesn't stop while the pot could hold more.
+  claim if old @pouring != :idle and @mend.water < @mend.holds() { @pouring == :filling }
+
+  // Pouring is free, and each of the two lower proverbs earns one thread when the water reaches it.
+  claim if old @pouring != :idle and old @is_wagering() and old @wager is some(earlier) {
+    spec first = if @mend.water >= 20 * steps_per_row and not earlier.has(:first_proverb) {
+      1
+    } else {
+      0
+    }
+
+    spec second = if @mend.water >= 40 * steps_per_row and not earlier.has(:second_proverb) {
+      1
+    } else {
+      0
+    }
+
+    @has_paid(-first - second, old self)
+  }
+
+  if @pouring == :idle { return }
+  @mend.pour(
+    (seconds * rows_poured_a_second * F64(steps_per_row)).to_int_clamped(0, rows * steps_per_row)
+  )
+  @earn_threads()
+  @pouring = match @pouring {
+    _ if @mend.water < @mend.holds() => :filling
+    :spilling(so_far) if so_far >= seconds_of_spill => :idle
+    :spilling(so_far) => :spilling(so_far + seconds)
+    else => :spilling(0.0)
+  }
+}
