@@ -14,13 +14,28 @@ pub type Place = carried(Point) | laid(Spot)
 
 pub data Hand { shard: Int, place: Place }
 
+// The three things that decide where a shard lies on the pot.
+type Shift = hold(Hand?) | twist(shard: Int, to: Twist) | face(column: F64)
+
+// Every move is made through this, so that a wager hears of it.
+fn Play.shift(edit self, change: Shift) {
+  proved require if change is :hold(some(hand)) { @mend.is_loose(hand.shard) }
+
+  match change {
+    :hold(hand) => @hand = hand
+    :twist(shard, to) => @twists[shard] = to
+    :face(column) => @facing = column
+  }
+
+  @forget_press_if_moved()
+}
+
 // Lays a loose shard halfway up the ghost, or holds it ready to go there once it's called. Any
 // other that was in the hand goes back to the ground.
 pub fn Play.pick_up(edit self, shard: Int) {
   if not @mend.is_loose(shard) { return }
-  @hand = Hand { shard, place: :laid(Spot { row: F64(rows / 2), column: 0.0 }) }
+  @shift(:hold(Hand { shard, place: :laid(Spot { row: F64(rows / 2), column: 0.0 }) }))
   @has_just_seated = false
-  @notice_move()
 }
 
 pub fn Play.pick_next(edit self) {
@@ -33,29 +48,23 @@ pub fn Play.pick_next(edit self) {
 // to find which way up it goes, and how high.
 pub fn Play.hint(edit self) {
   claim if @mend.lowest_hole() is some(hole) { @hand?.shard == @mend.fracture.owner(hole) }
-
-  // In a wager it counts as called, and is paid for once.
   claim @has_paid(old @hint_cost(), old self) and @hint_cost() == 0
   claim if @mend.lowest_hole() is not none { not @awaits_call() }
 
   hole = @mend.lowest_hole() else return
   shard = @mend.fracture.owner(hole)
-  @enter(:favor(shard))
+  @pay_for_hint(shard)
   if @hand?.shard != shard { @pick_up(shard) }
   aside = if @hand?.place is some(:laid(spot)) { spot.column } else { 0.0 }
-  @facing = @models[shard].middle.column - aside
-  @notice_move()
+  @shift(:face(@models[shard].middle.column - aside))
 }
 
-pub fn Play.put_down(edit self) {
-  @hand = none
-  @notice_move()
-}
+pub fn Play.put_down(edit self) { @shift(:hold(none)) }
 
 pub fn Play.move_to(edit self, place: Place) {
   if @awaits_call() { return }
-  if edit @hand is some(hand) { hand.place = place }
-  @notice_move()
+  shard = @hand?.shard else return
+  @shift(:hold(Hand { shard, place }))
 }
 
 pub fn Play.slide(edit self, rise: F64) {
@@ -66,15 +75,11 @@ pub fn Play.slide(edit self, rise: F64) {
 
 pub fn Play.spin(edit self, twelfths: Int) {
   shard = @hand?.shard else return
-  @twists[shard] = (@twists[shard] + twelfths).floor_mod(twist_steps)
-  @notice_move()
+  @shift(:twist(shard, (@twists[shard] + twelfths).floor_mod(twist_steps)))
 }
 
 // Moves the near side of the pot to the right.
-pub fn Play.turn_pot(edit self, by_columns: F64) {
-  @facing -= by_columns
-  @notice_move()
-}
+pub fn Play.turn_pot(edit self, by_columns: F64) { @shift(:face(@facing - by_columns)) }
 
 // The shard that's on the ghost, and where it has come to rest.
 pub data Trial { shard: Int, at: Placement, fit: Fit }
@@ -125,24 +130,16 @@ pub fn Play.press(edit self, stamp: Int = 0) -> Bool {
     @mend.seated[shard] == ((old @mend).seated[shard] or (result and (old @hand)?.shard == shard))
   }
 
-  // In a wager, a press that fails on the ghost costs a thread, unless it's the last one over
-  // again.
-  spec has_failed = not result and (old self).trial() is not none
-  claim @has_paid(if has_failed and not old @is_unmoved() { 1 } else { 0 }, old self)
-  claim if has_failed and @is_wagering() { @is_unmoved() }
+  claim @has_paid(old @press_cost(), old self)
+  claim if not result and (old self).trial() is not none and @is_wagering() { @is_unmoved() }
 
   tried = @trial() else return false
   if not @mend.press(tried.shard, tried.at) {
-    if @is_wagering() and @wager is some(wager) and not @is_unmoved() {
-      @enter(wager.new_press(stamp))
-      @failed_press = (tried.shard, tried.at)
-    }
-
+    @pay_for_failed_press(tried, stamp)
     return false
   }
 
   @hand = none
-  @failed_press = none
   @has_just_seated = true
   true
 }

@@ -1,4 +1,4 @@
-// A mend, and what the player is doing with it.
+// A mend, and what the player is doing with it. This file has the type, and what no move may break.
 import random
 import ../render/model { Model, build_models }
 import ../render/space { Point }
@@ -55,7 +55,17 @@ pub type Play {
     identical(@wager, old @wager)
   }
   // Only a press that has failed makes the next one free.
-  claim every method except [press] { @failed_press is none or @failed_press == old @failed_press }
+  claim every method except [press, pay_for_failed_press] {
+    @failed_press is none or @failed_press == old @failed_press
+  }
+  // No move leaves it free once the shard lies elsewhere. The two exceptions only seat a shard.
+  claim every method except [press, replay] {
+    @failed_press is none
+      or @is_unmoved()
+      or (identical(@hand, old @hand)
+        and @twists == old @twists
+        and identical(@facing, old @facing))
+  }
   // Every shard but the foot has a place on the ground.
   claim every shard in 1..@mend.seated.size { @scattered.has(shard) }
   // A shard is never both in the hand and on the pot.

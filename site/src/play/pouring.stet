@@ -12,7 +12,7 @@ pub fn Play.start_pouring(edit self) {
   @pouring = :filling
   @has_just_seated = false
   if @hand is none and @mend.lowest_hole() is some(hole) {
-    @facing = F64(hole.column) - column_step
+    @shift(:face(F64(hole.column) - column_step))
   }
 }
 
@@ -23,21 +23,8 @@ pub fn Play.pour_for(edit self, seconds: F64) {
   // Anansi doesn't stop while the pot could hold more.
   claim if old @pouring != :idle and @mend.water < @mend.holds() { @pouring == :filling }
 
-  // Pouring is free, and each of the two lower proverbs earns one thread when the water reaches it.
   claim if old @pouring != :idle and old @is_wagering() and old @wager is some(earlier) {
-    spec first = if @mend.water >= 20 * steps_per_row and not earlier.has(:first_proverb) {
-      1
-    } else {
-      0
-    }
-
-    spec second = if @mend.water >= 40 * steps_per_row and not earlier.has(:second_proverb) {
-      1
-    } else {
-      0
-    }
-
-    @has_paid(-first - second, old self)
+    @has_paid(-@threads_due(earlier), old self)
   }
 
   if @pouring == :idle { return }
