@@ -1,4 +1,5 @@
 import test_tabs { css, wait }
+import ./play/mender { lowest_shard }
 import ./player { Player }
 
 with test_tabs
@@ -6,7 +7,7 @@ with test_tabs
 test "a shard that's dragged to its place leaves the ground, and turns ghost into clay" {
   set_time_limit(120s)
   var ama = Player()
-  shard = ama.lowest_shard()
+  shard = lowest_shard(ama.twin)
   expect ama.color_at(ama.bed_of(shard)).a == 255
   expect 0 < ama.color_at(ama.front_of(28.0)).a < 128
   ama.seat_lowest()
@@ -27,7 +28,7 @@ fn is_moving(ama: Player) -> Bool {
 test "a shard rocks until it's upright at its height, and seats only where its edges match" {
   set_time_limit(120s)
   var ama = Player()
-  shard = ama.lowest_shard()
+  shard = lowest_shard(ama.twin)
   ama.face(shard)
   ama.tab.click("Turn the pot left")
   ama.drag(ama.bed_of(shard), ama.front_of(ama.twin.models[shard].middle.row + 6.0))
@@ -87,7 +88,7 @@ test "Anansi hands over a shard that needs only spinning and sliding" {
   set_time_limit(120s)
   ama = Player()
   ama.tab.click("Ask Anansi")
-  for _ in 0..ama.twin.twists[ama.lowest_shard()] { ama.tab.press("q") }
+  for _ in 0..ama.twin.twists[lowest_shard(ama.twin)] { ama.tab.press("q") }
   for _ in 0..2 { ama.tab.press("down") }
   ama.tab.click("Ask Anansi")
   ama.tab.click("Press in")
@@ -124,7 +125,7 @@ test "a new pot falls before its shards land, unless the player has asked for le
     ama.tab.set_reduced_motion(is_reduced)
     ama.tab.reload()
     wait(500ms)
-    expect ama.color_at(ama.bed_of(ama.lowest_shard())).a == (if is_reduced { 255 } else { 0 })
+    expect ama.color_at(ama.bed_of(lowest_shard(ama.twin))).a == (if is_reduced { 255 } else { 0 })
   }
 }
 

@@ -1,7 +1,7 @@
 import random
 import test_tabs { BoundingBox, css, wait }
 import ./game { Move }
-import ./play/mender { mend_to, miscall, spill }
+import ./play/mender { mend_to, miscall, spill, wager_on }
 import ./play/play { Play }
 import ./play/pose { resting_pose }
 import ./play/proverbs { proverbs_in }
@@ -208,7 +208,7 @@ test "in any window, a waiting shard is shown large beside its marks, its calls 
 test "in any window, a wager's end and a best score can be read, and nothing overlaps" {
   set_time_limit(300s)
   var ama = Player(has_touch: each(false, true))
-  ama.twin = Play.dropped(:water, 1, is_wager: true)
+  ama.twin = wager_on(:water)
   is_won = each(true, false)
   for shard in [1, 2, 3, 5][..if is_won { 3 } else { 4 }] { miscall(edit ama.twin, shard) }
   mend_to(edit ama.twin, 60)

@@ -1,4 +1,5 @@
 import test_tabs { TestColor, css, wait }
+import ./play/mender { lowest_shard }
 import ./player { Player }
 
 with test_tabs
@@ -17,7 +18,7 @@ fn section_at(ama: Player, radius: F64, height: F64) -> TestColor {
 test "the calipers and the section compare the shard with the ghost under it" {
   set_time_limit(120s)
   ama = Player()
-  shard = ama.lowest_shard()
+  shard = lowest_shard(ama.twin)
   expect ama.twin.models[shard].middle.row == 22.0
   ama.drag(ama.bed_of(shard), ama.front_of(40.0))
   expect ama.tab.texts(css(".calipers dd"))
@@ -110,7 +111,7 @@ test "each way that a drag turns the close-up, an arrow key does too, and nothin
   set_time_limit(180s)
   ama = Player()
   ama.tab.press("h")
-  for _ in 0..ama.twin.twists[ama.lowest_shard()] { ama.tab.press("q") }
+  for _ in 0..ama.twin.twists[lowest_shard(ama.twin)] { ama.tab.press("q") }
   for _ in 0..2 { ama.tab.press("down") }
 
   // Each path turns about both axes, which between them reach any view.

@@ -1,4 +1,5 @@
 import test_tabs { css, wait }
+import ./play/mender { lowest_shard }
 import ./player { Player }
 
 with test_tabs
@@ -104,7 +105,7 @@ test "pouring in one tab doesn't lose a shard that was seated in another" {
   kofi.pour()
   ama.tab.reload()
   wait(1s)
-  expect ama.color_at(ama.bed_of(kofi.lowest_shard())).a == 0
+  expect ama.color_at(ama.bed_of(lowest_shard(kofi.twin))).a == 0
   expect ama.tab.texts(css(".liters")) == kofi.tab.texts(css(".liters"))
 }
 

@@ -3,7 +3,7 @@ import json
 import test_tabs { BrowserTab, TestColor, css, open_blank_tab, wait }
 import ./play/aim { point_of }
 import ./play/layout { Layout }
-import ./play/mender { mend_to, try_to_seat, zone_of }
+import ./play/mender { lowest_shard, mend_to, try_to_seat, wager_on, zone_of }
 import ./play/play { Play }
 import ./play/shelf { Shelf }
 import ./render/space { Point }
@@ -36,14 +36,14 @@ pub fn Player.choose(edit self, pot: Pot) {
 // Comes back to a pot that has its lowest shards in, which is quicker than seating them.
 pub fn Player.resume(edit self, pot: Pot, seated: Int, water: Int = 0) {
   @twin = Play(pot, 1)
-  for _ in 0..seated { @twin.replay([@lowest_shard()], 0) }
+  for _ in 0..seated { @twin.replay([lowest_shard(@twin)], 0) }
   @twin.replay([], water)
   @open_twin()
 }
 
 // Opens a wager on a pot's first break, which is mended without a mistake up to this row.
 pub fn Player.resume_wager(edit self, pot: Pot, row: Int = 0) {
-  @twin = Play.dropped(pot, 1, is_wager: true)
+  @twin = wager_on(pot)
   mend_to(edit @twin, row)
   @open_twin()
 }
@@ -129,10 +129,6 @@ pub fn Player.front_of(self, row: F64) -> Point {
 
 pub fn Player.place_of(self, shard: Int) -> Point { @front_of(@twin.models[shard].middle.row) }
 
-pub fn Player.lowest_shard(self) -> Int {
-  @twin.mend.fracture.owner(@twin.mend.lowest_hole() else panic("the pot is whole"))
-}
-
 pub fn Player.point_at(self, point: Point) { @tab.point_at(css("#stage"), point.x, point.y) }
 
 pub fn Player.hold(self, from: Point, to: Point) {
@@ -160,7 +156,7 @@ pub fn Player.turn_to(edit self, column: F64) {
   @twin.turn_pot(turn)
 }
 
-pub fn Player.seat_lowest(edit self) { @seat(@lowest_shard()) }
+pub fn Player.seat_lowest(edit self) { @seat(lowest_shard(@twin)) }
 
 // Carries a shard to its place, and spins it upright on the way.
 pub fn Player.seat(edit self, shard: Int) {

@@ -1,5 +1,6 @@
 import test_tabs { css, wait }
 import ./play/aim { point_of }
+import ./play/mender { lowest_shard }
 import ./player { Player }
 import ./render/space { Point }
 import ./render/surface { Spot }
@@ -56,7 +57,7 @@ test "the pool shows through the ghost, and ends where the far wall is as high a
 test "water can be poured with a shard on the ghost, which isn't moved from its place" {
   set_time_limit(120s)
   var ama = Player()
-  shard = ama.lowest_shard()
+  shard = lowest_shard(ama.twin)
   ama.face(shard)
   ama.hold(ama.bed_of(shard), ama.place_of(shard))
   for _ in 0..ama.twin.twists[shard] { ama.tab.press("q") }

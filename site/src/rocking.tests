@@ -1,4 +1,5 @@
 import test_tabs { wait }
+import ./play/mender { lowest_shard }
 import ./player { Player }
 import ./render/space { Point }
 
@@ -36,8 +37,8 @@ test "a shard is seen to rock just off its height, more when it's further off, a
   ama.tab.reload()
   wait(2s)
   ama.tab.click("Ask Anansi")
-  for _ in 0..ama.twin.twists[ama.lowest_shard()] { ama.tab.press("q") }
-  expect ama.twin.models[ama.lowest_shard()].middle.row == 22.0
+  for _ in 0..ama.twin.twists[lowest_shard(ama.twin)] { ama.tab.press("q") }
+  expect ama.twin.models[lowest_shard(ama.twin)].middle.row == 22.0
 
   ama.drag(ama.front_of(30.0), ama.front_of(36.0))
   expect travel_at(ama, 36.0) >= 8

@@ -1,6 +1,6 @@
 // Several tabs of one browser, which share its save.
 import test_tabs { css, wait }
-import ./play/mender { mend_to, miscall }
+import ./play/mender { lowest_shard, mend_to, miscall, wager_on }
 import ./play/play { Play }
 import ./play/shelf { Shelf }
 import ./player { Player }
@@ -52,7 +52,7 @@ test "two tabs that pour and seat at the same time both show all of the work" {
   wait(5s)
   for player in [kofi, ama] {
     expect player.tab.texts(css(".liters")) == ["0.2 of 13.4 liters"]
-    expect player.color_at(player.bed_of(kofi.lowest_shard())).a == 0
+    expect player.color_at(player.bed_of(lowest_shard(kofi.twin))).a == 0
   }
 
   kofi.tab.click("Break it again")
@@ -125,7 +125,7 @@ test "a tab that was asleep spends nothing of a newer wager" {
   set_time_limit(120s)
   var ama = Player()
   ama.resume_wager(:water)
-  save_elsewhere(ama, Play.dropped(:water, 2, is_wager: true), true)
+  save_elsewhere(ama, wager_on(:water, seed: 2), true)
   ama.tab.press("h")
   expect ama.threads() == "3 threads" and ama.saved().resume(:water).seed == 2
 }

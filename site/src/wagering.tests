@@ -1,4 +1,5 @@
 import test_tabs { TestColor, css, wait }
+import ./play/mender { lowest_shard }
 import ./player { Player }
 
 with test_tabs
@@ -59,7 +60,7 @@ test "letting go presses nothing in, and the advice doesn't tell a shard's place
   set_time_limit(120s)
   var ama = Player()
   ama.resume_wager(:wine)
-  shard = ama.lowest_shard()
+  shard = lowest_shard(ama.twin)
   ama.call(shard)
   ama.tab.click("Put down")
   ama.turn_to(ama.twin.models[shard].middle.column + 60.0)
@@ -96,7 +97,7 @@ test "asking Anansi costs what its button says, and a wager that it loses goes o
     }
 
     ama.twin.hint()
-    ama.press_in(ama.lowest_shard())
+    ama.press_in(lowest_shard(ama.twin))
   }
 
   ama.tab.click("Ask Anansi for 2 threads")

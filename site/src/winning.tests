@@ -1,5 +1,5 @@
 import test_tabs { css, wait }
-import ./play/mender { mend_to, miscall }
+import ./play/mender { lowest_shard, mend_to, miscall }
 import ./player { Player }
 
 with test_tabs
@@ -14,7 +14,7 @@ test "a wager that's down to no threads earns each proverb's once, and is won wi
   ama.resume_wager(:water)
   for shard in 1..=3 { ama.call(shard, is_right: false) }
   expect ama.threads() == "0 threads"
-  for _ in 0..6 { ama.press_in(ama.lowest_shard()) }
+  for _ in 0..6 { ama.press_in(lowest_shard(ama.twin)) }
   expect ama.twin.mend.lowest_hole()?.row == 29
   for reloads in [false, false, true] {
     if reloads { ama.tab.reload() }
@@ -22,7 +22,7 @@ test "a wager that's down to no threads earns each proverb's once, and is won wi
     expect ama.threads() == "1 thread" and best_scores(ama) == []
   }
 
-  for _ in 0..4 { ama.press_in(ama.lowest_shard()) }
+  for _ in 0..4 { ama.press_in(lowest_shard(ama.twin)) }
   ama.pour(watching: 4s)
   expect ama.threads() == "Wager won" and ama.news().ends_with("You score 2.")
   expect best_scores(ama) == ["Water pot Best: 2"]

@@ -1,7 +1,7 @@
 import ../render/surface { Spot }
 import ../rules/grid { Patch, Side }
 import ../rules/pots { Pot }
-import ./mender { lay, leaky_stages, miscall, try_to_seat }
+import ./mender { lay, leaky_stages, miscall, try_to_seat, wager_on }
 
 // The advice when the water pot's shard that has this row is laid `rise` rows too high.
 fn advice_at(row: Int, rise: F64, twist: Int = 0) -> Text {
@@ -116,7 +116,7 @@ fn expect_announced(game: Play) {
 }
 
 test "in a wager a shard only rocks or lies still, and the full advice comes back with a loss" {
-  var game = Play.dropped(:water, 1, is_wager: true)
+  var game = wager_on(:water)
   expect advice_for(game).starts_with("The wager is on.")
   game.pick_up(4)
   expect advice_for(game) == "Call its height: Low, Middle or High."

@@ -1,10 +1,9 @@
 // What each move costs or earns in a wager.
 import ../render/space { Point }
-import ../rules/pots { Pot }
-import ./mender { lay, lowest_shard, mend_to, miscall, spill, threads_of, try_to_seat, zone_of }
+import ./mender {
+  lay, lowest_shard, mend_to, miscall, spill, threads_of, try_to_seat, wager_on, zone_of,
+}
 import ./play { Play }
-
-fn wager_on(pot: Pot) -> Play { Play.dropped(pot, 1, is_wager: true) }
 
 test "a shard can't be laid or pressed until it's called, and putting it down is free" {
   var game = wager_on(:water)

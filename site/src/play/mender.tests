@@ -1,9 +1,23 @@
 // Steps that the tests of plain values share.
+import json
 import random
 import ../render/surface { Spot }
 import ../rules/pots { Pot }
 import ../rules/zones { Zone }
 import ./play { Play }
+import ./shelf { Shelf }
+
+pub fn wager_on(pot: Pot, seed: Int = 1) -> Play { Play.dropped(pot, seed, is_wager: true) }
+
+// A save that has only this mend.
+pub fn shelf_of(game: Play) -> Shelf {
+  var kept = Shelf()
+  kept.keep(game)
+  kept
+}
+
+// A save as it's read back from the browser's storage.
+pub fn through_json(kept: Shelf) -> Shelf { json.decode<Shelf>(json.encode(kept)) }
 
 // The threads of a wager that hasn't been lost.
 pub fn threads_of(game: Play) -> Int? {

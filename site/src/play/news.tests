@@ -1,12 +1,12 @@
 import json
-import ./mender { lay, mend_to, miscall, spill }
+import ./mender { lay, mend_to, miscall, spill, wager_on }
 import ./shelf { Shelf }
 
 fn news(game: Play) -> Text { news_of(game, game.wager else panic("no wager")) }
 
 // Shard 4 has 424 patches in Low and 13 in Middle. Shard 5 has 311 and 394, and 6 in High.
 test "a call is answered with the right zones, until another shard is taken" {
-  var game = Play.dropped(:water, 1, is_wager: true)
+  var game = wager_on(:water)
   lay(edit game, 4)
   expect news(game) == "A right call! It’s Low."
   miscall(edit game, 5)
@@ -18,7 +18,7 @@ test "a call is answered with the right zones, until another shard is taken" {
 }
 
 test "each cost is named as it's paid, and so is the one that loses the wager" {
-  var game = Play.dropped(:water, 1, is_wager: true)
+  var game = wager_on(:water)
   game.hint()
   expect news(game) == "Asking Anansi cost 2 threads."
   _ = game.press()
@@ -34,7 +34,7 @@ test "each cost is named as it's paid, and so is the one that loses the wager" {
 }
 
 test "each thread that's earned is named, and then the score" {
-  var game = Play.dropped(:water, 1, is_wager: true)
+  var game = wager_on(:water)
   for (row, words) in [
     (20, "The first proverb earned 1 thread."),
     (40, "The second proverb earned 1 thread."),

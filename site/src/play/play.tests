@@ -1,7 +1,9 @@
+import ./mender { lowest_shard }
+
 // Lays the shard that goes on the foot upright, this far from its place.
 fn laid_off_by(rise: F64, turn: F64) -> Play {
   var game = Play(:water, 1)
-  shard = game.mend.fracture.owner(game.mend.lowest_hole() else panic("a whole pot"))
+  shard = lowest_shard(game)
   middle = game.models[shard].middle
   game.pick_up(shard)
   game.spin(-game.twists[shard])

@@ -1,9 +1,10 @@
 import ../render/space { Vector }
 import ../rules/pots { Pot }
+import ./mender { lowest_shard }
 
 test "a shard that will seat is drawn exactly over its hole" {
   var game = Play(:wine, 2)
-  shard = game.mend.fracture.owner(game.mend.lowest_hole() else panic("a whole pot"))
+  shard = lowest_shard(game)
   solid = game.models[shard]
   game.pick_up(shard)
   game.spin(-game.twists[shard])

@@ -1,12 +1,11 @@
 // Plays generated moves, in any order that buttons, keys and a pointer could give them.
-import json
 import ../render/space { Point }
 import ../rules/grid { Patch }
 import ../rules/pots { Pot }
 import ./advice { advice_for }
 import ./grip { Grip, take_hold }
 import ./layout { Layout }
-import ./mender { try_to_seat }
+import ./mender { through_json, try_to_seat }
 import ./play { Play }
 import ./pose { resting_pose }
 import ./shelf { Shelf }
@@ -107,5 +106,5 @@ test "any moves agree with a plain model, can be shown, and come back from a sav
     }
   }
 
-  expect json.decode<Shelf>(json.encode(kept)).resume(pot).mend == game.mend
+  expect through_json(kept).resume(pot).mend == game.mend
 }

@@ -1,4 +1,7 @@
-import ./mender { lay, leaky_stages, mend_to, miscall, spill, threads_of, try_to_seat }
+import ./mender {
+  lay, leaky_stages, mend_to, miscall, shelf_of, spill, threads_of, through_json, try_to_seat,
+  wager_on,
+}
 
 fn mended(shards: [Int], seed: Int = 1) -> Play {
   var game = Play(:water, seed)
@@ -17,9 +20,7 @@ test "a pot comes back as it was left, whatever order its shards are numbered in
 test "every stage of a mend in a random order comes back as it was left" {
   set_time_limit(120s)
   for game in leaky_stages(each(Pot.all), each(0..3)) {
-    var kept = Shelf()
-    kept.keep(game)
-    expect kept.resume(game.pot).mend == game.mend
+    expect shelf_of(game).resume(game.pot).mend == game.mend
   }
 }
 
@@ -102,9 +103,7 @@ test "two tabs that act in any order lose nothing of the newest mend, and bring 
 
 test "a break that passed over a sliver comes back as it was" {
   game = Play.dropped(:wisdom, 20557)
-  var kept = Shelf()
-  kept.keep(game)
-  expect game.seed == 20558 and kept.resume(:wisdom) == game
+  expect game.seed == 20558 and shelf_of(game).resume(:wisdom) == game
 }
 
 test "a mend that was saved with a sliver keeps its break, and can be finished" {
@@ -122,13 +121,7 @@ test "a forged save can't hang a shard in the air, or hold water over a hole" {
   expect game.mend.loose_count() == 10 and game.mend.water_row() == 13.0
 }
 
-fn wagered(seed: Int = 1) -> Play { Play.dropped(:water, seed, is_wager: true) }
-
-fn reloaded(game: Play) -> Play {
-  var kept = Shelf()
-  kept.keep(game)
-  json.decode<Shelf>(json.encode(kept)).resume(game.pot)
-}
+fn reloaded(game: Play) -> Play { through_json(shelf_of(game)).resume(game.pot) }
 
 test "a save from before the wager opens as an ordinary mend" {
   kept = json.decode<Shelf>(
@@ -140,7 +133,7 @@ test "a save from before the wager opens as an ordinary mend" {
 }
 
 test "a wager comes back with its calls and its threads, and a lost one stays lost" {
-  var game = wagered()
+  var game = wager_on(:water)
   expect reloaded(game).is_wagering()
   for shard in 1..=4 {
     miscall(edit game, shard)
@@ -156,7 +149,7 @@ test "a wager comes back with its calls and its threads, and a lost one stays lo
 }
 
 test "a thread that was earned and then spent isn't earned again after a reload" {
-  var game = wagered()
+  var game = wager_on(:water)
   for shard in 1..=3 { miscall(edit game, shard) }
   mend_to(edit game, 20)
   spill(edit game)
@@ -168,7 +161,7 @@ test "a thread that was earned and then spent isn't earned again after a reload"
 }
 
 fn won_with(score: Int, seed: Int) -> Play {
-  var game = wagered(seed: seed)
+  var game = wager_on(:water, seed: seed)
   for shard in 1..=5 - score { miscall(edit game, shard) }
   mend_to(edit game, 60)
   spill(edit game)
@@ -186,12 +179,11 @@ test "a pot's best score outlasts new breaks, and gives way only to a higher one
 
   kept.break_again(:water, 9)
   kept.keep(Play(:water, 9))
-  expect Pot.all.map(pot => json.decode<Shelf>(json.encode(kept)).best(pot))
-    == [some(5), none, none]
+  expect Pot.all.map(pot => through_json(kept).best(pot)) == [some(5), none, none]
 }
 
 test "a tab that fills the pot without hearing of another's costs scores only what's left" {
-  var kept = Shelf(), spender = wagered(), filler = won_with(5, 1)
+  var kept = Shelf(), spender = wager_on(:water), filler = won_with(5, 1)
   (mistakes, best) = each((1, some(4)), (4, none))
   for shard in 1..=mistakes { miscall(edit spender, shard) }
   kept.keep(spender)
@@ -203,7 +195,7 @@ test "a tab that fills the pot without hearing of another's costs scores only wh
 }
 
 test "a shard that's waiting goes on the ghost when another tab calls it, or loses the wager" {
-  var kept = Shelf(), other = wagered(), game = wagered()
+  var kept = Shelf(), other = wager_on(:water), game = wager_on(:water)
   game.pick_up(each(1, 9))
   for shard in 1..=4 { miscall(edit other, shard) }
   kept.keep(other)
@@ -245,7 +237,7 @@ test "starting over gives any break back as it first lay, to be mended and fille
     expect_alike(game, first)
   }
 
-  expect json.decode<Shelf>(json.encode(kept)).resume(pot) == game
+  expect through_json(kept).resume(pot) == game
 }
 
 test "starting over keeps a break that was saved with a sliver, and one that was never saved" {
@@ -268,7 +260,7 @@ test "a pot can be started over again after its save has been cleared" {
 }
 
 test "starting over keeps the best score, and no tab can bring the wager back or win it later" {
-  var kept = Shelf(), game = wagered()
+  var kept = Shelf(), game = wager_on(:water)
   kept.keep(won_with(2, 9))
   kept.break_again(:water, game.seed)
   for shard in 1..=each(0, 1, 4) { miscall(edit game, shard) }
@@ -279,7 +271,7 @@ test "starting over keeps the best score, and no tab can bring the wager back or
   spill(edit sleeper)
   kept.keep(sleeper)
   expect not kept.lacks_part_of_wager(sleeper)
-  expect_alike(kept.resume(:water), wagered())
+  expect_alike(kept.resume(:water), wager_on(:water))
 
   mend_to(edit game, 60)
   spill(edit game)
@@ -294,10 +286,9 @@ fn sum_of(first: Shelf, second: Shelf) -> Shelf {
 }
 
 test "copies that were saved at once give the same pot, whichever is read first" {
-  var start = Shelf()
-  start.keep(wagered())
+  start = shelf_of(wager_on(:water))
   var seater = copy start, spender = copy start, restarter = copy start
-  var breaker = copy start, other_breaker = copy start, game = wagered()
+  var breaker = copy start, other_breaker = copy start, game = wager_on(:water)
   seater.keep(mended([4, 8]))
   miscall(edit game, 1)
   spender.keep(game)

@@ -1,8 +1,7 @@
-// Plays generated wagers in two tabs, beside a plain model that's written from the ticket.
-import json
+// Plays generated wagers in two tabs, beside a plain model of README.md's table of threads.
 import ../rules/pots { Pot }
 import ../rules/zones { Zone }
-import ./mender { lay, lowest_shard, spill, threads_of, try_to_seat }
+import ./mender { lay, lowest_shard, spill, threads_of, through_json, try_to_seat, wager_on }
 import ./play { Play }
 import ./shelf { Shelf }
 
@@ -72,14 +71,12 @@ test "in any two tabs, the threads are the stake and what's earned, less what's 
   deeds: Deeds,
 ) {
   set_time_limit(180s)
-  start = Play.dropped(pot, seed, is_wager: true)
+  start = wager_on(pot, seed: seed)
   var tabs = [start, start], kept = Shelf(), model = Tally { threads: 3 + Int(pot) }
   kept.keep(start)
   for (is_first, deed) in deeds {
     (mover, sleeper) = if is_first { (0, 1) } else { (1, 0) }
-    if deed == :reload {
-      tabs[mover] = json.decode<Shelf>(json.encode(kept)).resume(pot)
-    }
+    if deed == :reload { tabs[mover] = through_json(kept).resume(pot) }
 
     kept.catch_up(edit tabs[mover])
     act(edit tabs[mover], edit model, deed)
