@@ -12,7 +12,7 @@ test "a whole pot fills to the rim, leads on to the next, and is still full late
     == "It’s in! The pot is whole, with 0 shards to go. Pour, and see if it holds."
   expect ama.tab.is_disabled("Next shard") and ama.tab.count(css(".regained")) == 0
   ama.pour()
-  expect ama.tab.texts(css(".liters")) == ["13.4 of 13.4 liters"]
+  expect ama.liters() == "13.4 of 13.4 liters"
   expect ama.advice().starts_with("It holds to the rim.") and ama.tab.count(css(".regained")) == 3
 
   ama.tab.click("Next pot")
@@ -20,7 +20,7 @@ test "a whole pot fills to the rim, leads on to the next, and is still full late
   expect ama.tab.attribute("Palm-wine jar", "aria-pressed") == "true"
   expect ama.tab.count(css(".regained")) == 0
   ama.tab.click("Water pot")
-  expect ama.tab.texts(css(".liters")) == ["13.4 of 13.4 liters"]
+  expect ama.liters() == "13.4 of 13.4 liters"
 }
 
 test "a full jar leads on to the Pot of wisdom, and is still full when the player goes back" {
@@ -30,7 +30,7 @@ test "a full jar leads on to the Pot of wisdom, and is still full when the playe
   ama.tab.click("Next pot")
   expect ama.tab.texts(css("[aria-pressed=true]")) == ["Pot of wisdom"]
   ama.tab.click("Palm-wine jar")
-  expect ama.tab.texts(css(".liters")) == ["11.1 of 11.1 liters"]
+  expect ama.liters() == "11.1 of 11.1 liters"
 }
 
 test "a mend is only broken again if the player agrees" {
@@ -79,7 +79,7 @@ test "changing pots empties the hand and stops the water" {
   for key in ["n", "n", "p"] { ama.tab.press(key) }
   ama.tab.click("Water pot")
   wait(3s)
-  expect ama.tab.is_disabled("Put down") and ama.tab.texts(css(".liters")) == ["0.0 of 13.4 liters"]
+  expect ama.tab.is_disabled("Put down") and ama.liters() == "0.0 of 13.4 liters"
 }
 
 test "water that's still climbing stays in the pot when the player leaves, and so does its proverb" {
@@ -87,7 +87,7 @@ test "water that's still climbing stays in the pot when the player leaves, and s
   var ama = Player()
   ama.resume(:water, 10)
   ama.pour(watching: 2s)
-  liters = ama.tab.texts(css(".liters"))
+  liters = ama.liters()
   expect ama.advice() == "The water climbs…" and ama.tab.count(css(".regained")) == 1
   if each(false, true) {
     ama.tab.reload()
@@ -95,7 +95,7 @@ test "water that's still climbing stays in the pot when the player leaves, and s
     for pot in ["Palm-wine jar", "Water pot"] { ama.tab.click(pot) }
   }
 
-  expect ama.tab.texts(css(".liters")) == liters and ama.tab.count(css(".regained")) == 1
+  expect ama.liters() == liters and ama.tab.count(css(".regained")) == 1
 }
 
 test "pouring in one tab doesn't lose a shard that was seated in another" {
@@ -106,7 +106,7 @@ test "pouring in one tab doesn't lose a shard that was seated in another" {
   ama.tab.reload()
   wait(1s)
   expect ama.color_at(ama.bed_of(lowest_shard(kofi.twin))).a == 0
-  expect ama.tab.texts(css(".liters")) == kofi.tab.texts(css(".liters"))
+  expect ama.liters() == kofi.liters()
 }
 
 test "the sound stays off after a reload" {
@@ -131,7 +131,7 @@ test "a save from when all tabs shared one key opens with all that it has, and i
   expect ama.advice().starts_with("It’s in! 7 shards to go.")
   ama.tab.reload()
   expect ama.saved().resume(:water).mend == ama.twin.mend
-  expect ama.tab.texts(css(".liters")) == ["0.2 of 13.4 liters"]
+  expect ama.liters() == "0.2 of 13.4 liters"
   expect ama.tab.texts(css(".segmented button", showing: "Best")) == ["Pot of wisdom Best: 4"]
   ama.tab.click("Palm-wine jar")
   expect ama.threads() == "2 threads" and ama.saved().resume(:wine).seed == 77

@@ -1,4 +1,4 @@
-import test_tabs { css, wait }
+import test_tabs { wait }
 import ./player { Player }
 import ./render/space { Point }
 
@@ -7,7 +7,7 @@ with test_tabs
 fn expect_runs_out(ama: Player, height: Str, liters: Str, needed: Str) {
   expect ama.advice()
     == "The water runs out {height} up. Seat {needed} where it leaks, and it will climb."
-  expect ama.tab.texts(css(".liters strong")) == [liters]
+  expect ama.liters().starts_with("{liters} of ")
 }
 
 test "the water pot needs two shards before its water climbs" {

@@ -3,7 +3,7 @@ import json
 import test_tabs { BrowserTab, TestColor, css, open_blank_tab, wait }
 import ./play/aim { point_of }
 import ./play/layout { Layout }
-import ./play/mender { lowest_shard, mend_to, try_to_seat, wager_on, zone_of }
+import ./play/mender { lowest_shard, mend_to, shelf_of, try_to_seat, wager_on, zone_of }
 import ./play/play { Play }
 import ./play/shelf { Shelf }
 import ./render/space { Point }
@@ -49,10 +49,8 @@ pub fn Player.resume_wager(edit self, pot: Pot, row: Int = 0) {
 }
 
 pub fn Player.open_twin(self) {
-  var kept = Shelf()
-  kept.keep(@twin)
   for name in @copies() { @tab.store(:local, name, none, is_heard: false) }
-  @save_elsewhere(kept, is_heard: false)
+  @leave_copy(shelf_of(@twin), is_heard: false)
   @tab.store(:local, "last-pot", json.encode(@twin.pot))
   @tab.store(:tab, "own-pot", json.encode(@twin.pot))
   @tab.reload()
@@ -72,8 +70,16 @@ pub fn Player.saved(self) -> Shelf {
   kept
 }
 
-// Leaves a copy of the shelf, as another tab would.
-pub fn Player.save_elsewhere(self, kept: Shelf, is_heard: Bool = true) {
+// Saves a mend as another tab would, having read the save and broken the pot again if need be.
+pub fn Player.save_elsewhere(self, game: Play, is_heard: Bool = true) {
+  var kept = @saved()
+  if kept.resume(game.pot).seed != game.seed { kept.break_again(game.pot, game.seed) }
+  kept.keep(game)
+  @leave_copy(kept, is_heard: is_heard)
+}
+
+// Puts just this copy in the storage. A tab that's asleep doesn't hear of it.
+pub fn Player.leave_copy(self, kept: Shelf, is_heard: Bool = true) {
   @tab.store(:local, "shelf/{Random.below(1_000_000_000)}", json.encode(kept), is_heard: is_heard)
 }
 
@@ -93,6 +99,13 @@ pub fn Player.start_over(edit self, is_asked: Bool = true) {
 pub fn Player.threads(self) -> Text { @tab.texts(css(".threads")).join("") }
 
 pub fn Player.news(self) -> Text { @tab.texts(css(".news")).join("") }
+
+// The gauge's reading, such as "0.2 of 13.4 liters". Its first figure is the large one.
+pub fn Player.liters(self) -> Text {
+  [reading] = @tab.texts(css(".liters")) else panic("there's one gauge")
+  expect @tab.texts(css(".liters strong")) == [reading.cut(' ').0]
+  reading
+}
 
 pub fn Player.tap(self, shard: Int) { @drag(@bed_of(shard), @bed_of(shard)) }
 

@@ -23,7 +23,7 @@ test "the water is drawn at the lowest hole, and the figures say the same" {
   var ama = Player()
   for _ in 0..5 { ama.seat_lowest() }
   expect ama.twin.mend.lowest_hole()?.row == 20
-  expect ama.tab.texts(css(".liters")) == ["0.0 of 13.4 liters"] and not is_wet(ama, 19.2)
+  expect ama.liters() == "0.0 of 13.4 liters" and not is_wet(ama, 19.2)
   expect ama.tab.texts(css(".proverbs li"))
     == ["A proverb waits at the rim.", "A proverb waits at 22.0 cm.", "A proverb waits at 7.3 cm."]
 
@@ -33,7 +33,7 @@ test "the water is drawn at the lowest hole, and the figures say the same" {
     expect ama.tab.count(css(".recital p"), showing: "who fetches the water") == notices
     wait(4s)
     expect ama.advice().starts_with("The water runs out 7.3 cm up.")
-    expect ama.tab.texts(css(".liters")) == ["1.4 of 13.4 liters"]
+    expect ama.liters() == "1.4 of 13.4 liters"
     expect is_wet(ama, 19.2) and not is_wet(ama, 20.8)
     expect ama.tab.texts(css(".regained"))
       == ["It is the one who fetches the water who breaks the pot."]
@@ -63,7 +63,7 @@ test "water can be poured with a shard on the ghost, which isn't moved from its 
   for _ in 0..ama.twin.twists[shard] { ama.tab.press("q") }
   ama.tab.press("p")
   wait(2s)
-  expect ama.tab.texts(css(".liters")) != ["0.0 of 13.4 liters"]
+  expect ama.liters() != "0.0 of 13.4 liters"
   expect ama.advice().ends_with("Press it in!")
 }
 
@@ -78,5 +78,5 @@ test "a shard that's put down during a pour leaves the water climbing to its lea
   wait(4s)
   expect ama.advice()
     == "The water runs out 13.8 cm up. Seat 1 shard where it leaks, and it will climb."
-  expect ama.tab.texts(css(".liters")) == ["5.3 of 13.4 liters"]
+  expect ama.liters() == "5.3 of 13.4 liters"
 }

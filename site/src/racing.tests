@@ -84,7 +84,7 @@ fn expect_kept(work: Play, later: Play) {
 }
 
 fn shown_in(player: Player) -> List<Text> {
-  player.tab.texts(css(".liters, .threads, .segmented [aria-pressed=true]"))
+  player.tab.texts(css(".threads, .segmented [aria-pressed=true]")) + [player.liters()]
 }
 
 test "whatever two windows do at once, each one's work lasts, and they end with the same pots" {

@@ -19,8 +19,6 @@ fn shards_on_ground(ama: Player) -> Int {
   ama.stage().beds.count(bed => ama.color_at(bed).a == 255)
 }
 
-fn liters(ama: Player) -> Text { ama.tab.texts(css(".liters")).join("") }
-
 fn mend_six_and_pour(edit ama: Player) {
   for _ in 0..6 { ama.seat_lowest() }
   ama.pour(watching: 3s)
@@ -37,24 +35,24 @@ test "a mend that's started over lies as it did at first, and mends and pours as
   expect picture(ama) != first
   ama.start_over()
   expect picture(ama) == first and shards_on_ground(ama) == 10
-  expect liters(ama) == "0.0 of 13.4 liters"
+  expect ama.liters() == "0.0 of 13.4 liters"
   expect ama.tab.count(css(".proverbs li"), showing: "A proverb waits") == 3
   ama.pour(watching: 2s)
   expect ama.advice().starts_with("The water runs out 3.1 cm up. Seat 2 shards ")
 
   // The pour has turned the pot.
   mend_six_and_pour(edit ama)
-  (water, saved) = (liters(ama), ama.saved())
+  (water, saved) = (ama.liters(), ama.saved())
   ama.tab.click("Start over")
   expect ama.tab.is_visible("The shards will be the same, and your mending will be lost.")
   ama.tab.click("Cancel")
-  expect shards_on_ground(ama) == 4 and liters(ama) == water and ama.saved() == saved
+  expect shards_on_ground(ama) == 4 and ama.liters() == water and ama.saved() == saved
   expect ama.tab.count(css(".regained")) == 1
 
   ama.start_over()
   ama.seat_lowest()
   ama.tab.reload()
-  expect shards_on_ground(ama) == 9 and liters(ama) == "0.0 of 13.4 liters"
+  expect shards_on_ground(ama) == 9 and ama.liters() == "0.0 of 13.4 liters"
   ama.start_over()
   ama.tab.reload()
   expect picture(ama) == first
@@ -66,11 +64,11 @@ test "with no shard seated, starting over asks nothing, empties the hand and sto
   first = picture(ama)
   for key in ["n", "e", "left", "left"] { ama.tab.press(key) }
   ama.pour(watching: 1s)
-  expect liters(ama) != "0.0 of 13.4 liters"
+  expect ama.liters() != "0.0 of 13.4 liters"
   ama.start_over(is_asked: false)
   expect ama.tab.count(css("dialog")) == 0 and ama.tab.is_disabled("Put down")
   wait(5s)
-  expect liters(ama) == "0.0 of 13.4 liters" and picture(ama) == first
+  expect ama.liters() == "0.0 of 13.4 liters" and picture(ama) == first
 }
 
 test "declining with Escape leaves the shard in the hand, and the water running" {
@@ -111,7 +109,7 @@ test "starting one pot over leaves another's shards and water" {
   ama.choose(:wisdom)
   for _ in 0..2 { ama.seat_lowest() }
   ama.pour(watching: 2s)
-  (wisdom, water) = (ama.saved().resume(:wisdom), liters(ama))
+  (wisdom, water) = (ama.saved().resume(:wisdom), ama.liters())
   expect wisdom.mend.water > 0 and not water.starts_with("0.0 ")
   ama.choose(:water)
   ama.seat_lowest()
@@ -119,7 +117,7 @@ test "starting one pot over leaves another's shards and water" {
   ama.choose(:wisdom)
   for reloads in [false, true] {
     if reloads { ama.tab.reload() }
-    expect shards_on_ground(ama) == 22 and liters(ama) == water
+    expect shards_on_ground(ama) == 22 and ama.liters() == water
     expect ama.saved().resume(:wisdom) == wisdom
   }
 }

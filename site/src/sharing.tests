@@ -1,18 +1,16 @@
 // Several tabs of one browser, which share its save.
 import test_tabs { css, wait }
-import ./play/mender { lowest_shard, mend_to, miscall, wager_on }
+import ./play/mender { lowest_shard, mend_to, miscall, shelf_of, wager_on }
 import ./play/play { Play }
-import ./play/shelf { Shelf }
 import ./player { Player }
 
 with test_tabs
 
-// Saves what another tab would, once it has seated six shards of this break of the water pot. A tab
-// that's asleep isn't told.
-fn mend_elsewhere(ama: Player, seed: Int, is_asleep: Bool) {
+// Saves what another tab would, once it has seated six shards of this break of the water pot.
+fn mend_elsewhere(ama: Player, seed: Int, is_heard: Bool = true) {
   var game = Play(:water, seed)
   for _ in 0..6 { game.replay(game.mend.leaks()[..1], 0) }
-  save_elsewhere(ama, game, is_asleep)
+  ama.save_elsewhere(game, is_heard: is_heard)
 }
 
 fn seated_in_save(ama: Player) -> Int { 10 - ama.saved().resume(:water).mend.loose_count() }
@@ -20,7 +18,7 @@ fn seated_in_save(ama: Player) -> Int { 10 - ama.saved().resume(:water).mend.loo
 test "pouring in a tab that was left on an old break doesn't lose the mend of the new one" {
   set_time_limit(120s)
   var ama = Player()
-  mend_elsewhere(ama, 2, each(false, true))
+  mend_elsewhere(ama, 2, is_heard: each(true, false))
   ama.pour(watching: 1s)
   expect seated_in_save(ama) == 6
 
@@ -32,12 +30,12 @@ test "pouring in a tab that was left on an old break doesn't lose the mend of th
 test "a tab that was left before the mend began still asks before it breaks the pot" {
   set_time_limit(120s)
   ama = Player()
-  mend_elsewhere(ama, each(1, 2), each(false, true))
+  mend_elsewhere(ama, each(1, 2), is_heard: each(true, false))
   ama.tab.click("Break it again")
   expect seated_in_save(ama) == 6
 
   // The answer holds, even if the other tab saves again meanwhile.
-  mend_elsewhere(ama, 3, true)
+  mend_elsewhere(ama, 3, is_heard: false)
   ama.tab.click("Drop it")
   wait(1s)
   expect seated_in_save(ama) == 0 and ama.advice().starts_with("Anansi’s pot has fallen")
@@ -51,7 +49,7 @@ test "two tabs that pour and seat at the same time both show all of the work" {
   for _ in 0..2 { ama.seat_lowest() }
   wait(5s)
   for player in [kofi, ama] {
-    expect player.tab.texts(css(".liters")) == ["0.2 of 13.4 liters"]
+    expect player.liters() == "0.2 of 13.4 liters"
     expect player.color_at(player.bed_of(lowest_shard(kofi.twin))).a == 0
   }
 
@@ -78,13 +76,6 @@ test "when nothing more can be saved, a tab keeps its own work and its own new b
   expect ama.advice().starts_with("Anansi’s pot has fallen")
 }
 
-fn save_elsewhere(ama: Player, game: Play, is_asleep: Bool) {
-  var kept = ama.saved()
-  if kept.resume(game.pot).seed != game.seed { kept.break_again(game.pot, game.seed) }
-  kept.keep(game)
-  ama.save_elsewhere(kept, is_heard: not is_asleep)
-}
-
 test "two tabs share a wager's costs, and earn one thread when they pour at the same time" {
   set_time_limit(240s)
   var kofi = Player()
@@ -99,7 +90,7 @@ test "two tabs share a wager's costs, and earn one thread when they pour at the 
   var game = ama.saved().resume(:wisdom)
   mend_to(edit game, 21)
   expect game.mend.holds() < 4000
-  save_elsewhere(ama, game, false)
+  ama.save_elsewhere(game)
   kofi.pour(watching: 0s)
   ama.pour(watching: 4s)
   expect [kofi.threads(), ama.threads()] == ["4 threads", "4 threads"]
@@ -115,7 +106,7 @@ test "a tab that was asleep can't call a shard again, or play on in a wager that
   var game = copy ama.twin
   (first, threads) = each((4, "2 threads"), (1, "Wager lost"))
   for shard in first..=4 { miscall(edit game, shard) }
-  save_elsewhere(ama, game, true)
+  ama.save_elsewhere(game, is_heard: false)
   ama.tab.press("1")
   expect ama.threads() == threads and ama.news().starts_with("A wrong call cost")
   expect ama.saved().resume(:water).wager == game.wager
@@ -125,7 +116,7 @@ test "a tab that was asleep spends nothing of a newer wager" {
   set_time_limit(120s)
   var ama = Player()
   ama.resume_wager(:water)
-  save_elsewhere(ama, wager_on(:water, seed: 2), true)
+  ama.save_elsewhere(wager_on(:water, seed: 2), is_heard: false)
   ama.tab.press("h")
   expect ama.threads() == "3 threads" and ama.saved().resume(:water).seed == 2
 }
@@ -135,12 +126,11 @@ test "a cost is kept, though another tab saves in the same instant without it" {
   var ama = Player()
   ama.resume_wager(:water)
   ama.call(1, is_right: false)
-  var game = copy ama.twin, unaware = Shelf()
+  var game = copy ama.twin
   miscall(edit game, 2)
-  unaware.keep(game)
-  is_asleep = each(false, true)
-  ama.save_elsewhere(unaware, is_heard: not is_asleep)
-  if is_asleep { ama.tab.click("Palm-wine jar") }
+  is_heard = each(true, false)
+  ama.leave_copy(shelf_of(game), is_heard: is_heard)
+  if not is_heard { ama.tab.click("Palm-wine jar") }
   ama.tab.reload()
   ama.tab.click("Water pot")
   expect ama.threads() == "1 thread"
@@ -166,7 +156,7 @@ test "starting over in one tab empties another that's pouring, and both go on wi
   ama.start_over()
   wait(5s)
   for player in [kofi, ama] {
-    expect player.tab.texts(css(".liters")) == ["0.0 of 13.4 liters"]
+    expect player.liters() == "0.0 of 13.4 liters"
     expect player.tab.count(css(".recital p, .regained")) == 0
   }
 
@@ -180,7 +170,7 @@ test "a tab that slept through a start over brings back no shard, water or wager
   if each(false, true) { ama.resume_wager(:water, row: 29) } else { ama.resume(:water, 6) }
   var kept = ama.saved()
   kept.start_over(ama.twin)
-  ama.save_elsewhere(kept, is_heard: false)
+  ama.leave_copy(kept, is_heard: false)
   ama.pour(watching: 3s)
   expect ama.tab.count(css(".regained")) == 0 and ama.threads() == ""
   expect seated_in_save(ama) == 0 and ama.saved().resume(:water).wager is none
@@ -190,7 +180,7 @@ test "a tab that was left before the mend began still asks before it starts over
   set_time_limit(120s)
   ama = Player()
   seed = each(1, 2)
-  mend_elsewhere(ama, seed, each(false, true))
+  mend_elsewhere(ama, seed, is_heard: each(true, false))
   ama.tab.click("Start over")
   expect seated_in_save(ama) == 6
   ama.tab.click("Take it apart")
@@ -202,7 +192,7 @@ test "agreeing to start over leaves alone a break that another tab has made mean
   var ama = Player()
   ama.resume(:water, 1)
   ama.tab.click("Start over")
-  mend_elsewhere(ama, 2, each(false, true))
+  mend_elsewhere(ama, 2, is_heard: each(true, false))
   ama.tab.click("Take it apart")
   expect seated_in_save(ama) == 6 and ama.advice().ends_with(" 4 shards to go.")
 }
@@ -222,11 +212,10 @@ test "two tabs that spend the last thread in the same instant lose the wager, fo
   set_time_limit(120s)
   var ama = Player()
   ama.resume_wager(:water)
-  var game = copy ama.twin, unaware = Shelf()
+  var game = copy ama.twin
   for shard in 1..=2 { ama.call(shard, is_right: false) }
   for shard in 3..=4 { miscall(edit game, shard) }
-  unaware.keep(game)
-  ama.save_elsewhere(unaware)
+  ama.leave_copy(shelf_of(game))
   expect ama.threads() == "Wager lost"
   ama.tab.reload()
   expect ama.threads() == "Wager lost"

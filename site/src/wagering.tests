@@ -118,7 +118,7 @@ test "a mend that was saved before there were wagers plays as it did" {
   ama.tab.store(:local, "shelf", older)
   ama.tab.reload()
   ama.twin.replay([4, 8], 1400)
-  expect ama.threads() == "" and ama.tab.texts(css(".liters")) == ["0.2 of 13.4 liters"]
+  expect ama.threads() == "" and ama.liters() == "0.2 of 13.4 liters"
   ama.seat_lowest()
   expect ama.advice().starts_with("It’s in! 7 shards to go.")
 }

@@ -33,9 +33,7 @@ fn play_wager(edit ama: Player, mistakes: Int) {
   ama.take_wager(is_asked: ama.twin.is_begun())
   for shard in 1..=mistakes { miscall(edit ama.twin, shard) }
   mend_to(edit ama.twin, 60)
-  var kept = ama.saved()
-  kept.keep(ama.twin)
-  ama.save_elsewhere(kept)
+  ama.save_elsewhere(ama.twin)
   ama.pour(watching: 6s)
 }
 
