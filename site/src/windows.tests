@@ -1,3 +1,4 @@
+// Whether the page fits its window, at any size, with a mouse or with touch.
 import random
 import test_tabs { BoundingBox, css, wait }
 import ./game { Move }
@@ -8,20 +9,19 @@ import ./play/proverbs { proverbs_in }
 import ./player { Player }
 import ./render/model { Model }
 import ./render/space { Camera, Rotation }
+import ./sizes { is_within, window_of, windows, windows_and_drawn }
 
 with test_tabs
 
 const notice = ".recital p"
 
-fn is_within(box: BoundingBox, outer: BoundingBox) -> Bool {
-  outer.x <= box.x
-    and box.x + box.width <= outer.x + outer.width
-    and outer.y <= box.y
-    and box.y + box.height <= outer.y + outer.height
-}
-
-fn window_of(width: Int, height: Int) -> BoundingBox {
-  BoundingBox { x: 0.0, y: 0.0, width: F64(width), height: F64(height) }
+// Each of these parts lies within the bounds, if there are any, and none lies over another.
+fn expect_apart(ama: Player, parts: Str, within: BoundingBox? = none) {
+  boxes = ama.tab.bounding_boxes(css(parts))
+  for i, box in boxes {
+    if within is some(bounds) { expect is_within(box, bounds) }
+    expect boxes[..i].filter(other => other.overlaps(box)) == []
+  }
 }
 
 test "a whole pot fills in plain view, and each proverb shows for long enough to read" {
@@ -50,14 +50,6 @@ test "a whole pot fills in plain view, and each proverb shows for long enough to
   }
 }
 
-// Phones both ways up, tablets and desktops, and each side of the style sheet's thresholds.
-const windows = [
-  (320, 568), (360, 640), (360, 740), (430, 932), (568, 320), (667, 375), (800, 380), (932, 430),
-  (700, 545), (705, 545), (864, 545), (865, 545), (1280, 544), (768, 1024), (1280, 800),
-  (1920, 1080), (360, 560), (375, 553), (600, 545), (640, 360), (740, 360), (844, 340),
-  (320, 592), (353, 592), (369, 591), (568, 376), (568, 377),
-]
-
 test "in any window, nothing lies over the stage, a button or any text while a proverb shows" {
   set_time_limit(180s)
   var ama = Player(has_touch: each(false, true))
@@ -65,8 +57,7 @@ test "in any window, nothing lies over the stage, a button or any text while a p
   ama.pour(watching: 4s)
   for (width, height) in windows {
     ama.tab.resize(width, height)
-    boxes = ama.tab.bounding_boxes(css("#stage, #section, button, h1, h2, li, p, small"))
-    for i, box in boxes { expect boxes[..i].filter(other => other.overlaps(box)) == [] }
+    expect_apart(ama, "#stage, #section, button, h1, h2, li, p, small")
     expect ama.tab.is_visible(css(notice))
   }
 }
@@ -175,11 +166,11 @@ test "in any window, a waiting shard is shown large beside its marks, its calls 
   for (width, height) in windows {
     ama.tab.resize(width, height)
     wait(500ms)
-    boxes = ama.tab.bounding_boxes(css("#close-up, .reading h2, .threads, .news, button"))
-    for i, box in boxes {
-      expect is_within(box, window_of(width, height))
-      expect boxes[..i].filter(other => other.overlaps(box)) == []
-    }
+    expect_apart(
+      ama,
+      "#close-up, .reading h2, .threads, .news, button",
+      within: window_of(width, height),
+    )
 
     // The shard has more room than the pot has for its girth, or for its height.
     (close_up, stage, shape) =
@@ -217,11 +208,11 @@ test "in any window, a wager's end and a best score can be read, and nothing ove
   for (width, height) in windows {
     ama.tab.resize(width, height)
     expect not ama.tab.overflows_horizontally(css("html"))
-    boxes = ama.tab.bounding_boxes(css("#stage, .tally, .news, .advice, button, h1"))
-    for i, box in boxes {
-      expect is_within(box, window_of(width, height))
-      expect boxes[..i].filter(other => other.overlaps(box)) == []
-    }
+    expect_apart(
+      ama,
+      "#stage, .tally, .news, .advice, button, h1",
+      within: window_of(width, height),
+    )
 
     for box in ama.tab.bounding_boxes(css(".tally, .news")) {
       expect is_within(box, ama.tab.bounding_box(css(".silk")))
@@ -264,12 +255,6 @@ test "on the smallest phones, Start over is in view and in words, and the keys c
   expect ama.advice().starts_with("Anansi’s pot has fallen")
 }
 
-// A window that's at least as large as one of the smallest, and most often not by much.
-fn draw_window(edit rng: random.Rng) -> (Int, Int) {
-  (width, height) = [(320, 568), (360, 560), (375, 553), (568, 320)][rng.below(4)]
-  (width + rng.below([1, 60, 600][rng.below(3)]), height + rng.below([1, 80, 400][rng.below(3)]))
-}
-
 // "Play again" is the widest of the buttons that take turns, and a wager has the most to show.
 test "in windows of any size, touch has every button in view, and no smaller than a mouse has it" {
   set_time_limit(300s)
@@ -282,16 +267,11 @@ test "in windows of any size, touch has every button in view, and no smaller tha
     touch.resume(:wisdom, 24, water: 6000)
   }
 
-  parts = css("#stage, .recital, .advice, button")
-  for (width, height) in windows.map(it => it) + List.filled_by(60, _ => draw_window(edit rng)) {
+  for (width, height) in windows_and_drawn(60, edit rng) {
     for player in [mouse, touch] {
       player.tab.resize(width, height)
       expect not player.tab.overflows_horizontally(css("html"))
-      boxes = player.tab.bounding_boxes(parts)
-      for i, box in boxes {
-        expect is_within(box, window_of(width, height))
-        expect boxes[..i].filter(other => other.overlaps(box)) == []
-      }
+      expect_apart(player, "#stage, .recital, .advice, button", within: window_of(width, height))
     }
 
     least = mouse.tab.bounding_boxes(css("button"))
@@ -307,41 +287,5 @@ test "a touch screen that has room for them keeps its larger buttons" {
   for (width, height) in [(320, 600), (360, 640), (390, 844), (844, 390), (768, 1024)] {
     tab.resize(width, height)
     for box in tab.bounding_boxes(css(".moves button")) { expect box.height >= 44.0 }
-  }
-}
-
-// A browser gives a tap to a button that's this near, since a finger is wide.
-const finger_reach = 24.0
-
-test "in any window, the button that throws a mend away opens well clear of the one that asked" {
-  set_time_limit(300s)
-  var ama = Player(has_touch: each(false, true)), rng = random.new(2)
-  ama.tab.set_frame_rate(1)
-  var askers: List<Text> = [css(".silk button"), css(".start-over"), css(".start-over + button")]
-  if each(false, true) {
-    ama.resume_wager(:water, row: 20)
-  } else {
-    ama.resume(:wisdom, 24, water: 6000)
-    askers.push(css(".deeds .primary"))
-  }
-
-  for asker in askers {
-    ama.tab.click(asker)
-    wait(1s)
-    for (width, height) in windows.map(it => it) + List.filled_by(15, _ => draw_window(edit rng)) {
-      ama.tab.resize(width, height)
-      (asked, agree) = (ama.tab.bounding_box(asker), ama.tab.bounding_box(css("dialog .danger")))
-      reach = BoundingBox {
-        x: asked.x - finger_reach,
-        y: asked.y - finger_reach,
-        width: asked.width + 2.0 * finger_reach,
-        height: asked.height + 2.0 * finger_reach,
-      }
-
-      expect is_within(agree, window_of(width, height)) and not agree.overlaps(reach)
-    }
-
-    ama.tab.click("Cancel")
-    wait(1s)
   }
 }
