@@ -17,18 +17,12 @@
 
 body { background: var(--night); }
 
+/* The grid itself depends on the window, and is at the end of this file. */
 .game {
+  --advice-height: 2.4em;
   --recital-height: 1.6rem;
   --silk-height: 2.4rem;
   display: grid;
-  grid-template:
-    "header header" auto
-    "stage silk" var(--silk-height)
-    "stage aside" minmax(calc(17rem - var(--silk-height)), 1fr)
-    "recital aside" var(--recital-height)
-    "controls aside" auto
-    / minmax(0, 1fr) 18.5rem;
-  height: 100dvh;
   background: var(--night);
   color: var(--cream);
 }
@@ -160,7 +154,7 @@ h1 { flex: 1; margin: 0; font-size: 1.6rem; line-height: 1; }
   grid-area: 1 / 1;
   display: grid;
   place-content: center;
-  height: 2.4em;
+  height: var(--advice-height);
   margin: 0;
   font: 1.15rem/1.2 var(--font-heading);
   text-align: center;
@@ -257,17 +251,50 @@ dialog.help { width: 42rem; }
 .help :is(ol, ul) { display: grid; gap: 0.8rem; align-content: start; margin: 0; padding-left: 1.2rem; }
 .help strong { color: var(--gold); }
 
-@media (max-height: 46rem) {
-  .inspector { min-height: 16.2rem; }
-  .clues { gap: 0.5rem; }
-  #close-up { height: 8.5rem; }
-  #section { height: 8.5rem; }
+/* Every window gets one of these three layouts, and none builds on another. A rem is 16 pixels.
+
+     Desk      Over 54rem wide and over 34rem high. The side panel is beside the stage.
+     Sideways  At least 34rem wide, and at most 34rem high. The controls are beside the stage.
+     Upright   Any other window. The controls are under the stage.
+
+   Sideways and Upright share the rules under "Phones". A query inside a block is a further step
+   down in size, and a window gets each step that it meets. So 375 by 553 is Upright, with its steps
+   for 44rem wide and for 37rem high. src/sizes.tests has the windows that are tested.
+
+   On a touch screen the look makes buttons 2.75rem high, and their words larger. Where there's no
+   room for that, a step brings them back toward a mouse's size, so the stage keeps its own.
+
+   Beware that the look doesn't document --control-height, which those steps set, so a new version
+   of Stet may drop it. The touch tests in src/windows.tests would then fail. */
+.game {
+  --mouse-control-height: 2rem;
+
+  /* The look gives a <small> 13.02 pixels with a mouse, and has no name for that size. */
+  --mouse-small-size: 0.814rem;
 }
 
-/* Where there's room, a wager leaves its offer's corner and runs along under the stage. */
-@media (width > 54rem) and (height > 34rem) {
-  .game { --silk-height: 2.8rem; }
+/* In any layout, a short window has a shorter side panel. */
+@media (height <= 46rem) {
+  .inspector { min-height: 16.2rem; }
+  .clues { gap: 0.5rem; }
+  #close-up, #section { height: 8.5rem; }
+}
 
+/* Desk. */
+@media (width > 54rem) and (height > 34rem) {
+  .game {
+    --silk-height: 2.8rem;
+    grid-template:
+      "header header" auto
+      "stage silk" var(--silk-height)
+      "stage aside" minmax(calc(17rem - var(--silk-height)), 1fr)
+      "recital aside" var(--recital-height)
+      "controls aside" auto
+      / minmax(0, 1fr) 18.5rem;
+    height: 100dvh;
+  }
+
+  /* A wager leaves its offer's corner, and runs along under the stage. */
   .game.has-wager {
     grid-template:
       "header header" auto
@@ -286,7 +313,35 @@ dialog.help { width: 42rem; }
   .strands { font-size: 1.8rem; }
 }
 
-@media (max-width: 54rem) {
+/* Phones, either way up. The side panel is a scroll away, and the threads can follow it there. */
+@media (width <= 54rem), (height <= 34rem) {
+  aside { display: grid; grid-template-columns: repeat(auto-fit, minmax(18rem, 1fr)); }
+  .silk { grid-row-end: -1; }
+  .controls { padding-inline: 0.4rem; }
+  .advice, .recital p { font-size: 1rem; }
+
+  /* The header is crowded. A phone has no tooltips, so "Start over" keeps its words, on two lines,
+     and gives up its icon. */
+  @media (width <= 54rem) {
+    .start-over { flex: none; width: min-content; padding: 0 0.45rem; font-size: 0.75rem; line-height: 1; white-space: normal; }
+    .start-over svg { display: none; }
+    .segmented button { padding-inline: 0.4rem; font-size: 0.875rem; }
+  }
+
+  /* A proverb may take two lines. */
+  @media (width <= 44rem) {
+    .game { --recital-height: 2.3rem; }
+    .moves button { min-width: 2.3rem; }
+  }
+
+  /* On all but an upright tablet, a wager's news needs the room of its button's words. */
+  @media (width <= 44rem), (height <= 34rem) {
+    .has-wager .silk button span { display: none; }
+  }
+}
+
+/* Upright. The stage has what's left after 17.1rem for the header and the controls. */
+@media (width <= 54rem) and (height > 34rem), (width < 34rem) {
   .game {
     grid-template:
       "header" auto
@@ -296,46 +351,47 @@ dialog.help { width: 42rem; }
       "controls" auto
       "aside" auto
       / minmax(0, 1fr);
-    height: auto;
   }
 
-  /* A phone has no tooltips, so this keeps its words, on two lines, and gives up its icon. */
-  .start-over { flex: none; width: min-content; padding: 0 0.45rem; font-size: 0.75rem; line-height: 1; white-space: normal; }
-  .start-over svg { display: none; }
-
-  /* The look makes buttons larger on a touch screen, and the header has no room for that here. */
-  .segmented button { padding-inline: 0.4rem; font-size: 0.875rem; }
   h1 { font-size: 3vw; }
 
-  .silk { grid-row-end: -1; }
-  .controls { padding-inline: 0.4rem; }
-  .advice, .recital p { font-size: 1rem; }
-  aside { display: grid; grid-template-columns: repeat(auto-fit, minmax(18rem, 1fr)); }
+  /* The header doesn't fit one row, so the pots have a second. */
+  @media (width <= 44rem) {
+    .game > header { flex-wrap: wrap; gap: 0.2rem 0; padding: 0.3rem 0.6rem 0.6rem; }
+    .game > header .segmented { order: 1; width: 100%; }
+    .segmented button { flex: 1; }
+    h1 { font-size: 1.25rem; }
+    .moves { gap: 0.5rem; }
+    .moves .icon { width: 2.3rem; }
+  }
+
+  /* With a touch screen's words, the last row of buttons needs 22.7rem across, with its margins. */
+  @media (width <= 23rem) {
+    .deeds button { font-size: var(--font-size); }
+  }
+
+  /* The four pairs of moves have to shrink to share a row, and the advice may take three lines. */
+  @media (width <= 22rem) {
+    .game { --advice-height: 3.6em; }
+    .game > header { --control-height: var(--mouse-control-height); }
+    h1 { font-size: 1.1rem; }
+    .moves { gap: 0.4rem; }
+    .moves .icon { width: 2.1rem; min-width: 0; }
+    .deeds { gap: 0.2rem; }
+  }
+
+  /* A touch screen's two-row header and controls, with the least stage, need 36.5rem of height. At
+     34rem or less they'd take scrolling at any size, so they stay large. */
+  @media (width <= 44rem) and (34rem < height < 37rem) {
+    .game > header, .controls { --control-height: var(--mouse-control-height); }
+    .pair small { font-size: var(--mouse-small-size); }
+  }
 }
 
-@media (max-width: 44rem) {
-  .game { --recital-height: 2.3rem; }
-  .game > header { flex-wrap: wrap; gap: 0.2rem 0; padding: 0.3rem 0.6rem 0.6rem; }
-  .game > header .segmented { order: 1; width: 100%; }
-  .segmented button { flex: 1; }
-  h1 { font-size: 1.25rem; }
-  .has-wager .silk button span { display: none; }
-  .moves { gap: 0.5rem; }
-  .moves button { min-width: 2.3rem; }
-  .moves .icon { width: 2.3rem; }
-}
-
-@media (max-width: 22rem) {
-  h1 { font-size: 1.1rem; }
-  .advice { height: 3.6em; }
-  .moves { gap: 0.4rem; }
-  .moves .icon { width: 2.1rem; min-width: 0; }
-  .deeds { gap: 0.2rem; }
-}
-
-/* A phone that's held sideways has no room under the stage, so the controls go beside it. */
-@media (max-height: 34rem) and (min-width: 34rem) {
+/* Sideways. */
+@media (width >= 34rem) and (height <= 34rem) {
   .game {
+    --advice-height: 3.6em;
     grid-template:
       "header header" 2.8rem
       "stage silk" var(--silk-height)
@@ -344,50 +400,32 @@ dialog.help { width: 42rem; }
       ". controls" minmax(0.2rem, auto)
       "aside aside" auto
       / minmax(0, 1fr) 18rem;
-    height: auto;
   }
 
-  .game > header { flex-wrap: nowrap; gap: 0; padding: 0 0.6rem 4px; }
-  .game > header .segmented { order: 0; width: auto; margin-inline: 0.3rem; }
+  .game > header { gap: 0; padding: 0 0.6rem 4px; }
+  .game > header .segmented { margin-inline: 0.3rem; }
   .segmented button { flex: none; }
   .start-over { height: 2.2rem; min-height: 0; }
   h1 { font-size: clamp(1rem, 3vw, 1.4rem); }
 
-  .silk { grid-row-end: -1; }
-  .has-wager .silk button span { display: none; }
   .silk .news { font-size: 0.75rem; line-height: 1.05; }
-  .controls { align-content: space-evenly; padding: 0 0.4rem; }
-  .advice, .recital p { font-size: 1rem; }
-  .advice { height: 3.6em; }
+  .controls { align-content: space-evenly; padding-block: 0; }
   .moves { gap: 0.2rem 1.5rem; }
   .moves .icon { width: 3.2rem; }
   .deeds { flex-wrap: wrap; justify-content: center; }
   .deeds button { padding-inline: 0.45rem; }
-  aside { display: grid; grid-template-columns: repeat(auto-fit, minmax(18rem, 1fr)); }
-}
 
-/* The look makes buttons and their words larger on a touch screen. Where there's no room for
-   that, the rest of these rules bring them back toward a mouse's size, so the stage keeps its own. */
-@media (max-width: 22rem) {
-  .game > header { --control-height: 2rem; }
-}
+  /* A touch screen's buttons have to fit the header's 2.8rem, above its stripe. */
+  @media (pointer: coarse) {
+    .game > header { --control-height: 2.5rem; }
+  }
 
-@media (max-width: 23rem) {
-  .deeds button { font-size: var(--font-size); }
-}
-
-@media (max-width: 44rem) and (34rem < height < 37rem) {
-  .game > header, .controls { --control-height: 2rem; }
-  .pair small { font-size: 0.814rem; }
-}
-
-@media (pointer: coarse) and (max-height: 34rem) and (min-width: 34rem) {
-  .game > header { --control-height: 2.5rem; }
-}
-
-@media (max-height: 23.5rem) and (min-width: 34rem) {
-  .controls { --control-height: 2rem; }
-  .pair small { font-size: 0.814rem; }
-  .deeds { flex-wrap: nowrap; gap: 0.2rem; }
-  .deeds button { font-size: var(--font-size); }
+  /* At a touch screen's size, the last three buttons take two rows, and the controls then need
+     nearly 23.5rem of height. At a mouse's size they can share one. */
+  @media (height <= 23.5rem) {
+    .controls { --control-height: var(--mouse-control-height); }
+    .pair small { font-size: var(--mouse-small-size); }
+    .deeds { flex-wrap: nowrap; gap: 0.2rem; }
+    .deeds button { font-size: var(--font-size); }
+  }
 }
