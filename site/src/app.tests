@@ -4,6 +4,21 @@ import ./player { Player }
 
 with test_tabs
 
+test "the example in README.md goes as it's shown" {
+  set_time_limit(120s)
+  ama = Player()
+  ama.tab.click("Ask Anansi")
+  expect ama.advice() == "It rocks. Its wall is too thick, so it’s from lower down."
+  for _ in 0..2 { ama.tab.click("Slide down") }
+  expect ama.advice() == "Its curve and its edges agree. Press it in!"
+  ama.tab.click("Press in")
+  expect ama.advice() == "It’s in! Anansi’s silk holds it fast. 9 shards to go."
+  ama.tab.click("Pour water")
+  wait(2s)
+  expect ama.advice()
+    == "The water runs out 3.1 cm up. Seat 1 shard where it leaks, and it will climb."
+}
+
 test "a shard that's dragged to its place leaves the ground, and turns ghost into clay" {
   set_time_limit(120s)
   var ama = Player()
